@@ -1,0 +1,39 @@
+fn stage_after(spells: [(Treatment, Int)]) -> Stage {
+  var coat = Coat()
+  for (treatment, ticks) in spells {
+    for _ in 0..ticks { coat.treat(treatment) }
+  }
+
+  coat.stage
+}
+
+test "each step takes twelve ticks" {
+  expect stage_after([(:soap, 11)]) == :muddy
+  expect stage_after([(:soap, 12), (:scrub, 11)]) == :soaped
+  expect stage_after([(:soap, 12), (:scrub, 12), (:rinse, 11)]) == :scrubbed
+  expect stage_after([(:soap, 12), (:scrub, 12), (:rinse, 12)]) == :clean
+}
+
+test "of all the ways to give three treatments, just one cleans" {
+  (first, second, third) = (each(Treatment.all), each(Treatment.all), each(Treatment.all))
+  is_clean = stage_after([(first, 200), (second, 200), (third, 200)]) == :clean
+  expect is_clean == (first == :soap and second == :scrub and third == :rinse)
+}
+
+test "an early rinse takes the soap off, unless it's only a splash" {
+  expect stage_after([(:soap, 12), (:rinse, 59)]) == :soaped
+  expect stage_after([(:soap, 12), (:rinse, 60)]) == :muddy
+  expect stage_after([(:soap, 12), (:rinse, 60), (:scrub, 99), (:rinse, 99)]) == :muddy
+}
+
+test "only mud spoils a clean panel" {
+  last = each(Treatment.all)
+  stage = stage_after([(:soap, 12), (:scrub, 12), (:rinse, 12), (last, 200)])
+  expect stage == if last == :mud { Stage.muddy } else { Stage.clean }
+}
+
+test "whatever has happened to a panel, a proper wash cleans it" (past: List<(Treatment, u8)>) {
+  var spells = past.map(((treatment, ticks)) => (treatment, Int(ticks)))
+  spells.extend([(:soap, 24), (:scrub, 24), (:rinse, 24)])
+  expect stage_after(spells) == :clean
+}
