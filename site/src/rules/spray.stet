@@ -1,0 +1,91 @@
+// A nozzle throws a fan of jets, and each jet stops at the first thing that it meets.
+import ./coat { Treatment }
+import ./panels { Panel }
+import ./shapes { Ray, Solid }
+import ./vector { Pose, Vector, toward }
+
+const jets_in_a_fan = 13
+
+pub table Liquid | treatment: Treatment {
+  soap           | :soap
+  water          | :rinse
+  mud            | :mud
+}
+
+// `aim` is the middle of the fan and `spread` is its whole width, both in degrees.
+pub data Nozzle { liquid: Liquid, position: Vector, aim: F64, spread: F64 = 56.0, reach: F64 = 8.0 }
+
+// `panel` is the one that the jet wets, if any.
+pub data Jet { ray: Ray, length: F64, panel: Panel? }
+
+pub fn Jet.end(self) -> Vector { @ray.point_at(@length) }
+
+spec fn distance_to_panel(ray: Ray, panel: Panel, van: Pose) -> F64 {
+  ray.distance_to_segment(panel.edge(van))
+}
+
+// The panel faces the ray's source and is in reach, and neither a solid nor a panel is nearer.
+spec fn is_exposed(panel: Panel, ray: Ray, reach: F64, van: Pose, solids: [Solid]) -> Bool {
+  distance = distance_to_panel(ray, panel, van)
+  is_behind_solid = any solid in solids { ray.distance_to_solid(solid) <= distance }
+  is_behind_panel = any other: Panel { distance_to_panel(ray, other, van) < distance }
+  panel.edge(van).faces(ray.origin)
+    and distance < reach
+    and not is_behind_solid
+    and not is_behind_panel
+}
+
+fn cast(ray: Ray, reach: F64, van: Pose, solids: [Solid]) -> Jet {
+  // Spray reaches only a panel that faces it with nothing in between.
+  claim if result.panel is some(panel) { is_exposed(panel, ray, reach, van, solids) }
+
+  // It does reach such a panel, unless it lands just on the seam with another.
+  claim every panel: Panel {
+    is_on_seam = any other: Panel {
+      other != panel and distance_to_panel(ray, other, van) == distance_to_panel(ray, panel, van)
+    }
+
+    if is_exposed(panel, ray, reach, van, solids) and not is_on_seam { result.panel == panel }
+  }
+
+  var length = reach
+  for at, solid in solids {
+    invariant identical(length, reach) or length < reach
+    invariant identical(length, reach)
+      or any seen in solids { ray.distance_to_solid(seen) == length }
+    invariant every seen in solids[..at] { not (ray.distance_to_solid(seen) < length) }
+
+    distance = ray.distance_to_solid(solid)
+    if distance < length { length = distance }
+  }
+
+  spec clear = length
+  var nearest: Panel? = none
+  for at, candidate in Panel.all {
+    invariant if nearest is some(panel) {
+      length == distance_to_panel(ray, panel, van) and length < clear
+    } else {
+      identical(length, clear)
+    }
+
+    invariant every seen: Panel {
+      if Int(seen) < at { not (distance_to_panel(ray, seen, van) < length) }
+    }
+
+    distance = ray.distance_to_segment(candidate.edge(van))
+    if distance < length {
+      length = distance
+      nearest = candidate
+    }
+  }
+
+  is_facing = nearest is some(hit) and hit.edge(van).faces(ray.origin)
+  Jet { ray, length, panel: if is_facing { nearest } else { none } }
+}
+
+pub fn Nozzle.jets(self, van: Pose, solids: [Solid]) -> List<Jet> {
+  List.filled_by(jets_in_a_fan, index => {
+    angle = @aim + @spread * (F64(index) / F64(jets_in_a_fan - 1) - 0.5)
+    cast(Ray { origin: @position, direction: toward(angle.to_radians()) }, @reach, van, solids)
+  })
+}
