@@ -1,7 +1,7 @@
 // A nozzle throws a fan of jets, and each jet stops at the first thing that it meets.
 import ./coat { Treatment }
 import ./panels { Panel }
-import ./shapes { Ray, Solid }
+import ./shapes { Ray, Solid, pillar }
 import ./vector { Pose, Vector, toward }
 
 const jets_in_a_fan = 13
@@ -89,3 +89,6 @@ pub fn Nozzle.jets(self, van: Pose, solids: [Solid]) -> List<Jet> {
     cast(Ray { origin: @position, direction: toward(angle.to_radians()) }, @reach, van, solids)
   })
 }
+
+// The post that carries the nozzle stands just behind it.
+pub fn Nozzle.post(self) -> Solid { pillar(@position - toward(@aim.to_radians()) * 0.7, 0.6) }

@@ -1,0 +1,124 @@
+// One trip through a bay, from the start to the exit.
+import ./bays { Bay, Layout }
+import ./bodywork { Bodywork }
+import ./contact { bounce_off }
+import ./floor { Floor }
+import ./panels { Panel }
+import ./shapes { Solid }
+import ./spray { Jet, Liquid }
+import ./van { Controls, Grip, Van, axle_offset, tick_seconds }
+import ./vector { Vector, xy }
+
+// These are in tiles' worth of lather a second, from one soapy panel or one jet.
+const drip_rate = 0.9
+const pooling_rate = 0.2
+const sluicing_rate = 1.5
+
+// The jets that one nozzle is throwing now. The same ones wet the van and are drawn.
+pub data Fan { liquid: Liquid, jets: List<Jet> }
+
+pub type Run {
+  pub readonly bay: Bay,
+  pub readonly layout: Layout,
+  pub readonly van: Van,
+  pub readonly body: Bodywork = Bodywork(),
+  pub readonly floor: Floor = Floor(),
+  pub readonly fans: List<Fan> = [],
+  pub readonly ticks: Int = 0,
+
+  // Where brushes touched the van in the last tick, and how fast it hit anything hard.
+  pub readonly rubs: List<Vector> = [],
+  pub readonly impact: F64 = 0.0,
+
+  // Bristles stop spray, though the van can sink into them.
+  stops_van: List<Solid>,
+  stops_spray: List<Solid>,
+}
+
+pub fn Run.new(bay: Bay) -> Run {
+  layout = bay.layout()
+  fixed = layout.walls() + layout.nozzles.map(nozzle => nozzle.post())
+  var run = Run {
+    bay,
+    van: Van { position: layout.start },
+    stops_van: fixed + layout.brushes.map(brush => brush.shaft()),
+    stops_spray: fixed + layout.brushes.map(brush => brush.bristles()),
+    layout,
+  }
+
+  run.aim_nozzles()
+  run
+}
+
+pub fn Run.is_over(self) -> Bool { @van.position.x > @layout.exit.x }
+
+pub fn Run.grip(self) -> Grip {
+  pose = @van.pose()
+  Grip {
+    front: @floor.grip_at(pose.to_world(xy(axle_offset, 0))),
+    rear: @floor.grip_at(pose.to_world(xy(-axle_offset, 0))),
+  }
+}
+
+// The clock starts at the first touch of the pedal.
+pub fn Run.tick(edit self, controls: Controls) {
+  // Once the van is out, nothing changes, so the strip and the inspection see the same van.
+  claim if (old self).is_over() { identical(self, old self) }
+
+  if @is_over() or (@ticks == 0 and controls.pedal == 0) { return }
+  @ticks += 1
+  @move_van(controls)
+  @aim_nozzles()
+  @wash()
+  @spread_lather()
+}
+
+fn Run.move_van(edit self, controls: Controls) {
+  @van.drive(controls, @grip())
+  @rubs.clear()
+  for brush in @layout.brushes {
+    if brush.kick(edit @van) is some(point) { @rubs.push(point) }
+  }
+
+  @impact = 0.0
+  for solid in @stops_van { @impact += bounce_off(edit @van, solid) }
+}
+
+fn Run.aim_nozzles(edit self) {
+  pose = @van.pose()
+  @fans = @layout.nozzles.map(nozzle => Fan {
+    liquid: nozzle.liquid,
+    jets: nozzle.jets(pose, @stops_spray),
+  })
+}
+
+fn Run.wash(edit self) {
+  pose = @van.pose()
+  for panel in Panel.all {
+    for fan in @fans {
+      if fan.jets.any(jet => jet.panel == panel) { @body.treat(panel, fan.liquid.treatment) }
+    }
+
+    if @layout.brushes.any(brush => brush.touches(panel.edge(pose))) { @body.treat(panel, :scrub) }
+  }
+}
+
+fn Run.spread_lather(edit self) {
+  @floor.drain(tick_seconds)
+  pose = @van.pose()
+  for panel in Panel.all {
+    if @body.stage(panel).is_soapy() {
+      @floor.add_lather(panel.edge(pose).middle(), drip_rate * tick_seconds)
+    }
+  }
+
+  for fan in @fans {
+    rate = if fan.liquid == :soap { pooling_rate } else { -sluicing_rate }
+
+    // A jet falls along its length, on one spot after another.
+    along = F64(@ticks % 10 + 1) / 10.0
+    for jet in fan.jets {
+      @floor.add_lather(jet.ray.point_at(jet.length * along), rate * tick_seconds)
+    }
+  }
+}
