@@ -23,3 +23,45 @@
 
 .hall { position: relative; flex: 1; min-height: 0 }
 .hall canvas { position: absolute; width: 100%; height: 100% }
+
+h1, h2 { margin: 0; font-style: italic; font-weight: 900; letter-spacing: -0.03em }
+
+/* The menu */
+
+.menu {
+  display: grid;
+  grid-template-columns: 1fr auto;
+  gap: 0.6rem 0.75rem;
+  width: min(100%, 76rem);
+  margin-inline: auto;
+  padding: 0.9rem 1.25rem 0.25rem;
+}
+.menu hgroup { grid-column: 1 / -1; display: flex; flex-flow: row wrap; align-items: baseline; gap: 0 1.25rem }
+.menu h1 { font-size: clamp(1.6rem, 3.2vw, 2.3rem); color: var(--water) }
+.menu h1 span { color: var(--soap) }
+.menu p { margin: 0; color: var(--mist) }
+.menu .start { height: auto; padding: 0.6rem 2.75rem; font-size: 1.4rem; font-style: italic; font-weight: 900 }
+
+.bays { display: grid; grid-template-columns: repeat(4, 1fr); gap: 0.5rem }
+.bays button {
+  display: grid;
+  padding: 0.4rem 0.75rem;
+  border: 2px solid var(--edge);
+  border-radius: var(--radius);
+  background: var(--slate);
+}
+.bays button:hover { border-color: var(--mist) }
+.bays button[aria-pressed="true"] { border-color: var(--water); background: #17405e }
+
+/* The dashboard */
+
+.dashboard { display: flex; align-items: center; gap: 2rem; padding: 0.6rem 1.25rem 0 }
+.dashboard h1 { flex: 1; font-size: 1.4rem; color: var(--water) }
+.dashboard p { display: flex; align-items: baseline; gap: 0 0.5rem; margin: 0; white-space: nowrap }
+.dashboard b { font-size: 1.7rem; font-weight: 800; font-variant-numeric: tabular-nums }
+.dashboard small { color: var(--mist) }
+.dashboard .tools { flex: 1; display: flex; justify-content: end }
+
+/* Dialogs */
+
+dialog { border: 2px solid var(--edge); background: var(--slate) }

@@ -1,18 +1,42 @@
+// A game in which the player slides a muddy van round a car wash.
 import browser
+import ./game
+import ./input
 import ./paint/scene
-import ./rules/run { Run }
+import ./views/bars { Dashboard, Menu, PauseDialog }
+
+// A longer gap between frames is a stall, and the game doesn't try to catch up with it.
+const longest_frame_ms = 125.0
 
 fn animate(canvas: HTMLCanvasElement) {
   pen = canvas.get_context("2d") else return
-  parked = Run(:learner)
+  var last_frame = await Window.next_frame()
   loop {
     now = await Window.next_frame()
-    scene.draw(pen, parked, now / 1000.0)
+    game.advance(min(now - last_frame, longest_frame_ms) / 1000.0)
+    last_frame = now
+    scene.draw(pen, game.run, now / 1000.0)
   }
 }
 
+fn press_key(event: KeyEvent) {
+  if game.phase != :driving or event.ctrl or event.meta or event.alt { return }
+  if input.control_of(event.code) is some(control) {
+    input.hold(event.code, control)
+  } else if not event.repeat {
+    match event.key.lower_ascii() {
+      "r" => game.start(game.run.bay)
+      "p" | "escape" => game.pause()
+      else => return
+    }
+  }
+
+  event.prevent_default()
+}
+
 view Page() {
-  <main class="game dark">
+  <main class="game dark" on.keydown={press_key(event)} on.keyup={input.release(event.code)}>
+    if game.phase == :choosing { <Menu/> } else { <Dashboard/> }
     <div class="hall">
       <canvas
         role="img"
@@ -20,5 +44,6 @@ view Page() {
         on.mount={await animate(element)}
       ></canvas>
     </div>
+    if game.phase == :paused { <PauseDialog/> }
   </main>
 }

@@ -1,7 +1,48 @@
-import test_tabs { css, open_tab, wait }
+import test_tabs { css, wait }
+import ./driver { clock, hold_keys, open_game, start_driving }
 
-test "the hall is drawn" with test_tabs {
-  tab = open_tab("/")
-  wait(100ms)
-  expect tab.color_at(css("canvas"), 640, 300).a == 255
+with test_tabs
+
+test "the chosen bay starts afresh, and its clock waits for the pedal" {
+  tab = open_game()
+  tab.click(css("strong", text: "Lopsided"))
+  wait(1s)
+  tab.click("Drive")
+  hold_keys(tab, ["left", "space"], 1s)
+  expect tab.texts(css(".dashboard h1, .dashboard small")) == ["Lopsided", "par 30 s", "clean"]
+  expect clock(tab) == "0.00 s"
+  hold_keys(tab, ["w"], 1s)
+  expect clock(tab) == "1.00 s"
+}
+
+test "P pauses and resumes, and R starts again" {
+  tab = start_driving()
+  hold_keys(tab, ["up"], 1s)
+  tab.press("p")
+  wait(1s)
+  expect tab.is_visible("Keep driving")
+  tab.press("p")
+  wait(500ms)
+  expect clock(tab) == "1.50 s"
+  tab.press("r")
+  expect clock(tab) == "0.00 s"
+}
+
+test "leaving the tab pauses the run and lets go of the keys" {
+  tab = start_driving()
+  tab.key_down("up")
+  wait(500ms)
+  tab.hide()
+  wait(5s)
+  tab.show()
+  tab.click("Keep driving")
+  wait(8s)
+  expect clock(tab) == "8.50 s" and tab.texts(css(".tally b")) == ["0/15"]
+}
+
+test "Space is the handbrake even when a button has the focus" {
+  tab = start_driving()
+  tab.click("Restart")
+  hold_keys(tab, ["up", "space"], 1s)
+  expect clock(tab) == "1.00 s"
 }

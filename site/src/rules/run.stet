@@ -6,7 +6,7 @@ import ./floor { Floor }
 import ./panels { Panel }
 import ./shapes { Solid }
 import ./spray { Jet, Liquid }
-import ./van { Controls, Grip, Van, axle_offset, tick_seconds }
+import ./van { Controls, Grip, Van, axle_offset, tick_seconds, ticks_a_second }
 import ./vector { Vector, xy }
 
 // These are in tiles' worth of lather a second, from one soapy panel or one jet.
@@ -122,3 +122,7 @@ fn Run.spread_lather(edit self) {
     }
   }
 }
+
+pub fn clock_text(ticks: Int) -> Text { "{(F64(ticks) / F64(ticks_a_second)).to_fixed(2)} s" }
+
+expect clock_text(0) == "0.00 s" and clock_text(12305) == "123.05 s"

@@ -1,0 +1,63 @@
+// The run that's on the screen, and who is driving it.
+import ./input
+import ./rules/bays { Bay }
+import ./rules/demo
+import ./rules/run { Run }
+import ./rules/van { tick_seconds }
+
+// While the player is choosing a bay, its demo does the driving.
+pub type Phase = choosing | driving | paused | finished
+
+pub var phase = Phase.choosing
+pub var run = Run(:learner)
+
+// The time that has passed and isn't yet a whole tick.
+var spare_seconds = 0.0
+
+pub fn choose(bay: Bay) { begin(bay, :choosing) }
+pub fn start(bay: Bay) { begin(bay, :driving) }
+
+fn begin(bay: Bay, first_phase: Phase) {
+  @run = Run(bay)
+  @phase = first_phase
+  input.release_all()
+}
+
+pub fn pause() {
+  if @phase == :driving { @phase = :paused }
+  input.release_all()
+}
+
+pub fn resume() {
+  if @phase == :paused { @phase = :driving }
+}
+
+pub fn advance(seconds: F64) {
+  @spare_seconds += seconds
+  while @spare_seconds >= tick_seconds {
+    @spare_seconds -= tick_seconds
+    match @phase {
+      :choosing => tick_demo()
+      :driving => tick_player()
+      :paused | :finished => {}
+    }
+  }
+}
+
+fn tick_demo() {
+  @run.tick(demo.controls_at(@run.bay, @run.ticks))
+  if @run.is_over() { choose(@run.bay) }
+}
+
+fn tick_player() {
+  @run.tick(input.controls)
+  if @run.is_over() { @phase = :finished }
+}
+
+// A key that's let go in another window is never reported, so leaving the page pauses the run.
+task pause_when_away {
+  loop {
+    await Window.wait_for(["blur", "visibilitychange"])
+    pause()
+  }
+}

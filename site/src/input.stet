@@ -1,0 +1,33 @@
+// Which controls the player is holding.
+import ./rules/van { Axis, Controls }
+
+pub type Control = throttle | brake | left | right | handbrake
+
+// Keys go by where they are, so W, A, S and D keep their shape on any layout.
+pub table control_of(code: Str) -> Control? {
+  "ArrowUp" or "KeyW"    => :throttle
+  "ArrowDown" or "KeyS"  => :brake
+  "ArrowLeft" or "KeyA"  => :left
+  "ArrowRight" or "KeyD" => :right
+  "Space"                => :handbrake
+  else                   => none
+}
+
+// Two keys can hold the same control, so each is tracked by itself.
+var held = Map<Text, Control>()
+
+pub live controls = Controls {
+  pedal: axis(:brake, :throttle),
+  steering: axis(:left, :right),
+  handbrake: is_held(:handbrake),
+}
+
+pub fn is_held(control: Control) -> Bool { @held.any((_, other) => other == control) }
+
+fn axis(negative: Control, positive: Control) -> Axis {
+  if is_held(negative) == is_held(positive) { 0 } else if is_held(positive) { 1 } else { -1 }
+}
+
+pub fn hold(holder: Str, control: Control) { @held[holder] = control }
+pub fn release(holder: Str) { _ = @held.swap_remove(holder) }
+pub fn release_all() { @held.clear() }

@@ -1,0 +1,60 @@
+// The bar at the top is a menu between runs, and a dashboard during one.
+import icons { Icon }
+import widgets/dialog
+import ../game
+import ../rules/bays { Bay }
+import ../rules/panels { panel_count }
+import ../rules/run { clock_text }
+
+pub view Menu() {
+  <header class="menu">
+    <hgroup>
+      <h1>"Drift " <span>"Through"</span> " the Wash"</h1>
+      <p>"The machines don’t move, so the van has to. Get every panel clean, then drive out."</p>
+    </hgroup>
+    <div class="bays" role="group" aria-label="Bays">
+      for bay in Bay.all { <BayButton bay={bay}/> }
+    </div>
+    <button class="primary start" autofocus on.click={game.start(game.run.bay)}>"Drive"</button>
+  </header>
+}
+
+view BayButton(bay: Bay) {
+  <button class="plain" aria-pressed={bay == game.run.bay} on.click={game.choose(bay)}>
+    <strong>{bay.title}</strong>
+  </button>
+}
+
+pub view Dashboard() {
+  <header class="dashboard">
+    <h1>{game.run.bay.title}</h1>
+    <p>
+      <b role="timer">{clock_text(game.run.ticks)}</b> <small>"par {game.run.bay.par} s"</small>
+    </p>
+    <p class="tally"><b>"{game.run.body.clean_count()}/{panel_count}"</b> <small>"clean"</small></p>
+    <div class="tools">
+      <button class="ghost icon" aria-label="Restart" on.click={game.start(game.run.bay)}>
+        <Icon name={icons.rotate_ccw}/>
+      </button>
+      <button class="ghost icon" aria-label="Pause" on.click={game.pause()}>
+        <Icon name={icons.pause}/>
+      </button>
+    </div>
+  </header>
+}
+
+pub view PauseDialog() {
+  <dialog.Dialog
+    class="pause"
+    aria-label="Paused"
+    on.close={game.resume()}
+    on.keydown={if event.key.lower_ascii() == "p" and not event.repeat { game.resume() }}
+  >
+    <h2>"Paused"</h2>
+    <p>{game.run.bay.hint}</p>
+    <footer>
+      <button on.click={game.choose(game.run.bay)}>"All bays"</button>
+      <button class="primary" autofocus on.click={game.resume()}>"Keep driving"</button>
+    </footer>
+  </dialog.Dialog>
+}
