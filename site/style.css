@@ -65,3 +65,37 @@ h1, h2 { margin: 0; font-style: italic; font-weight: 900; letter-spacing: -0.03e
 /* Dialogs */
 
 dialog { border: 2px solid var(--edge); background: var(--slate) }
+
+/* The strip */
+
+.strip {
+  display: flex;
+  gap: 0.25rem 0.75rem;
+  width: min(100%, 76rem, 145dvh);
+  margin-inline: auto;
+  padding: 0.25rem 1.25rem 0.6rem;
+}
+.strip > div { flex-basis: 0 }
+.strip h2 { font: 700 0.68rem/1.5 var(--font-sans); letter-spacing: 0.12em; text-align: center; text-transform: uppercase; color: var(--mist) }
+.strip ul { display: flex; margin: 0; padding: 0; list-style: none }
+.strip li { flex: 1; min-width: 0; margin: 0; font-size: 0.66rem; line-height: 1.2; text-align: center; white-space: nowrap }
+.strip svg { display: block; width: 100%; margin-bottom: 0.15rem }
+
+.stage-muddy { color: #d9ae82 }
+.stage-soaped { color: var(--soap) }
+.stage-scrubbed { color: #fff0b3 }
+.stage-clean { color: var(--water) }
+
+.panel-art :is(.paint, .lamp) { stroke: var(--night); stroke-width: 1.2 }
+.panel-art .paint { transition: fill 0.15s }
+.panel-art .glass { fill: #10243a; opacity: 0.75 }
+.panel-art .trim { fill: none; stroke: #10243a; stroke-width: 2.5; opacity: 0.6 }
+.panel-art .tire { fill: #1b232e; stroke: #566b80 }
+.blob-muddy { fill: #4f331b }
+.blob-soaped { fill: #ffc4e6; stroke: white; stroke-width: 0.7 }
+.blob-scrubbed { fill: white; stroke: #dcc267; stroke-width: 0.6 }
+
+@media (prefers-reduced-motion: no-preference) {
+  .glint { transform-box: fill-box; transform-origin: center; animation: glint 0.5s ease-out }
+}
+@keyframes glint { from { transform: scale(3) rotate(-90deg) } }

@@ -4,6 +4,7 @@ import ./game
 import ./input
 import ./paint/scene
 import ./views/bars { Dashboard, Menu, PauseDialog }
+import ./views/strip { Strip }
 
 // A longer gap between frames is a stall, and the game doesn't try to catch up with it.
 const longest_frame_ms = 125.0
@@ -44,6 +45,7 @@ view Page() {
         on.mount={await animate(element)}
       ></canvas>
     </div>
+    <Strip/>
     if game.phase == :paused { <PauseDialog/> }
   </main>
 }

@@ -9,10 +9,10 @@ pub const door_width = 7.0
 
 // A spotless wash within `par` seconds earns all three stars.
 pub table Bay | title: Str      | par: Int | hint: Str {
-  learner     | "Learner Lane"  | 20       | "Almost a normal car wash. Nothing points at your back doors."
+  learner     | "Learner Lane"  | 20       | "Almost a normal car wash, but the brushes only reach your sides."
   lopsided    | "Lopsided"      | 30       | "They only installed half of it. Spin to share it round."
   backward    | "Back to Front" | 40       | "The rinse comes first and the soap last. Double back."
-  burst       | "Burst Main"    | 40       | "Mud is spraying across the way out. Keep the wall in between."
+  burst       | "Burst Main"    | 40       | "Mud is spraying across the way out. Hurry for the shelter of the wall."
 }
 
 // `exit` is the middle of the door in the east wall.

@@ -1,0 +1,49 @@
+import test_tabs { BrowserTab, TestColor, css, wait }
+import ../driver { start_driving }
+
+with test_tabs
+
+fn left_cab_door(tab: BrowserTab) -> (Text, Text?) {
+  tile = ".strip > :nth-child(3) li:nth-child(2)"
+  (tab.texts(css(tile)).join(""), tab.attribute(css("{tile} .paint"), "fill"))
+}
+
+test "the strip follows a panel past each machine, in words and in color" {
+  tab = start_driving()
+  expect tab.count(css(".strip li"), showing: "needs soap") == 15
+  expect left_cab_door(tab) == ("Left cab door: needs soap", "#805632")
+  tab.key_down("up")
+  wait(2.5s)
+  expect left_cab_door(tab) == ("Left cab door: needs scrub", "#ff8fd0")
+  wait(1.7s)
+  expect left_cab_door(tab) == ("Left cab door: needs rinse", "#fff0b3")
+  wait(1.8s)
+  expect left_cab_door(tab) == ("Left cab door: clean", "#2cc4f5")
+}
+
+// The canvas shows 57 by 26 meters, centered on (27.5, 12).
+fn color_on_floor(tab: BrowserTab, x: F64, y: F64) -> TestColor {
+  box = tab.bounding_box(css("canvas"))
+  scale = min(box.width / 57.0, box.height / 26.0)
+  tab.color_at(
+    css("canvas"),
+    box.width / 2.0 + (x - 27.5) * scale,
+    box.height / 2.0 + (y - 12.0) * scale,
+  )
+}
+
+test "the van in the hall has the strip's colors" {
+  mud = TestColor { r: 0x80, g: 0x56, b: 0x32, a: 255 }
+  tab = start_driving()
+  wait(200ms)
+  expect color_on_floor(tab, 4.7, 11.15) == mud
+
+  // The van stops with its middle just over the line, at x = 52.
+  tab.key_down("up")
+  wait(8s)
+  expect color_on_floor(tab, 52.7, 11.15) == TestColor { r: 0x2c, g: 0xc4, b: 0xf5, a: 255 }
+
+  // The edge of the soap's fan caught the back doors as they left it, but no brush did.
+  expect tab.texts(css(".strip li")).has("Left back door: needs scrub")
+  expect color_on_floor(tab, 49.75, 11.55) == TestColor { r: 0xff, g: 0x8f, b: 0xd0, a: 255 }
+}
