@@ -99,3 +99,34 @@ dialog { border: 2px solid var(--edge); background: var(--slate) }
   .glint { transform-box: fill-box; transform-origin: center; animation: glint 0.5s ease-out }
 }
 @keyframes glint { from { transform: scale(3) rotate(-90deg) } }
+
+/* The inspection */
+
+.stars { color: #46627e; white-space: nowrap }
+.stars b { color: var(--brush); font-weight: inherit }
+
+dialog.inspection { width: min(46rem, 100vw - 1.5rem); max-width: none }
+.verdict { display: grid; grid-template-columns: 1fr auto; align-items: baseline; gap: 0.1rem 1rem; outline: none }
+.verdict > :nth-child(even) { justify-self: end }
+.verdict :is(h2, strong, .stars) { font-size: clamp(1.3rem, 4vw, 2.1rem); line-height: 1.15 }
+.verdict small { font-weight: 700; letter-spacing: 0.1em; text-transform: uppercase; color: var(--soap) }
+.verdict p { margin: 0; color: var(--mist) }
+
+.photos { display: flex; flex-wrap: wrap; justify-content: center; gap: 0.7rem; margin-block: 1.25rem }
+.photo {
+  flex: 0 0 7.7rem;
+  margin: 0;
+  padding: 0.4rem;
+  background: #fbf8f0;
+  color: #4a4a55;
+  box-shadow: 0 0.3rem 0.8rem rgb(0 0 0 / 0.45);
+  rotate: -2deg;
+}
+.photos:not(:has(> :nth-child(4))) .photo { flex-grow: 1; max-width: 12rem }
+.photo:nth-child(2n) { rotate: 2.5deg }
+.photo:nth-child(3n) { rotate: -0.8deg }
+.photo svg { display: block; width: 100%; background: linear-gradient(#33688a 78%, #1b3a55 0) }
+.photo figcaption { margin: 0.3rem 0 0; font-size: 0.72rem; line-height: 1.3; text-align: center; color: inherit }
+.photo b { display: block; color: #16161d }
+.photo .ring { fill: none; stroke: #ff3b3b; stroke-width: 3; stroke-linecap: round }
+.photo.portrait { margin: 1.5rem 1rem; rotate: -1.2deg }

@@ -4,6 +4,7 @@ import ./game
 import ./input
 import ./paint/scene
 import ./views/bars { Dashboard, Menu, PauseDialog }
+import ./views/inspection { Inspection }
 import ./views/strip { Strip }
 
 // A longer gap between frames is a stall, and the game doesn't try to catch up with it.
@@ -47,5 +48,6 @@ view Page() {
     </div>
     <Strip/>
     if game.phase == :paused { <PauseDialog/> }
+    if game.phase == :finished { <Inspection run={game.run}/> }
   </main>
 }

@@ -1,5 +1,8 @@
 // Steps that the page's tests share.
 import test_tabs { BrowserTab, open_tab, role, wait }
+import ./rules/bays { Bay }
+import ./rules/demo
+import ./rules/van { Controls }
 
 pub fn open_game() -> BrowserTab {
   tab = open_tab("/")
@@ -21,3 +24,26 @@ pub fn hold_keys(tab: BrowserTab, keys: [Str], time: Duration) {
 }
 
 pub fn clock(tab: BrowserTab) -> Text { tab.texts(role(:timer)).join("") }
+
+fn keys_for(controls: Controls) -> List<Str> {
+  var keys = List<Str>()
+  if controls.pedal != 0 {
+    keys.push(if controls.pedal > 0 { "up" } else { "down" })
+  }
+
+  if controls.steering != 0 {
+    keys.push(if controls.steering > 0 { "right" } else { "left" })
+  }
+
+  if controls.handbrake { keys.push("space") }
+  keys
+}
+
+// Presses the keys that the bay's demo would, until its moves run out.
+pub fn drive_spotless(tab: BrowserTab, bay: Bay) {
+  for move in 0..100 {
+    keys = keys_for(demo.controls_at(bay, move * demo.ticks_a_move))
+    if keys.is_empty() { return }
+    hold_keys(tab, keys, 300ms)
+  }
+}

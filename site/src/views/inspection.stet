@@ -1,0 +1,97 @@
+// The report at the exit, with a photo of each spot that was missed.
+import widgets/dialog
+import ../game
+import ../rules/bays { Bay }
+import ../rules/bodywork { Bodywork }
+import ../rules/coat { Stage }
+import ../rules/panels { Panel }
+import ../rules/run { Run, clock_text }
+import ../rules/score { inspect, misses_for_a_star }
+import ./panel_art { PanelArt }
+import ./stars { Stars }
+
+table finding(stage: Stage) -> Str {
+  :muddy    => "still muddy"
+  :soaped   => "soapy, not scrubbed"
+  :scrubbed => "soapy, not rinsed"
+  :clean    => "clean"
+}
+
+fn advice(stars: Int, bay: Bay) -> Text {
+  match stars {
+    0 => "Miss {misses_for_a_star} or fewer for a star."
+    1 => "Nearly. A spotless van gets the second star."
+    2 => "Now do it in {bay.par} s for the third star."
+    else => "That’s inside the par of {bay.par} s. The duck is proud."
+  }
+}
+
+pub view Inspection(run: Run) {
+  live verdict = inspect(run)
+  live stars = @verdict.stars(run.bay)
+  live next_bay = if @stars > 0 { Bay.all.get(Int(run.bay) + 1) } else { none }
+
+  <dialog.AlertDialog
+    class="inspection"
+    aria-label="Exit inspection"
+    on.close={game.choose(run.bay)}
+    on.keydown={if event.key.lower_ascii() == "r" { game.start(run.bay) }}
+  >
+    // The focus starts here and not on a button, which a late tap of the handbrake would press.
+    <div class="verdict" tabindex="-1" autofocus>
+      <small>"Exit inspection · {run.bay.title}"</small>
+      <Stars count={@stars}/>
+      <h2>
+        if @verdict.missed == 0 {
+          "Spotless!"
+        } else {
+          "You missed {@verdict.missed.with_noun("spot", "spots")}"
+        }
+      </h2>
+      <strong>{clock_text(@verdict.ticks)}</strong>
+      <p>{advice(@stars, run.bay)}</p>
+    </div>
+    if @verdict.missed == 0 {
+      <Portrait body={run.body}/>
+    } else {
+      <div class="photos">
+        for panel in run.body.missed() { <Photo subject={panel} body={run.body}/> }
+      </div>
+    }
+    <footer>
+      <button on.click={game.choose(run.bay)}>"All bays"</button>
+      <button class.primary={@next_bay is none} on.click={game.start(run.bay)}>"Wash again"</button>
+      if @next_bay is some(bay) {
+        <button class="primary" on.click={game.start(bay)}>"Next bay"</button>
+      }
+    </footer>
+  </dialog.AlertDialog>
+}
+
+view Photo(subject: Panel, body: Bodywork) {
+  <figure class="photo">
+    <svg viewBox="-22 -10 104 88" role="img" aria-label="A close-up, ringed in red">
+      <SideOfVan subject={subject} body={body}/>
+      <path class="ring" d="M50 1C24-12-6 4-6 36C-6 80 67 82 66 34C66 14 54 0 34-3"/>
+    </svg>
+    <figcaption><b>"{subject.title} "</b> {finding(body.stage(subject))}</figcaption>
+  </figure>
+}
+
+view Portrait(body: Bodywork) {
+  <figure class="photo portrait">
+    <svg viewBox="-20 -14 340 94" role="img" aria-label="The gleaming van">
+      <SideOfVan subject={:right_tail} body={body}/>
+    </svg>
+    <figcaption><b>"One for the office wall"</b></figcaption>
+  </figure>
+}
+
+// The subject is at the origin, with the rest of its side round it.
+view SideOfVan(subject: Panel, body: Bodywork) {
+  for panel in Panel.all.filter(other => other.side == subject.side) {
+    <g class.subject={panel == subject} transform="translate({(Int(panel) - Int(subject)) * 60} 0)">
+      <PanelArt panel={panel} stage={body.stage(panel)}/>
+    </g>
+  }
+}
