@@ -45,11 +45,15 @@ h1, h2 { margin: 0; font-style: italic; font-weight: 900; letter-spacing: -0.03e
 .bays { display: grid; grid-template-columns: repeat(4, 1fr); gap: 0.5rem }
 .bays button {
   display: grid;
+  grid-template-columns: 1fr auto;
+  gap: 0;
+  text-align: start;
   padding: 0.4rem 0.75rem;
   border: 2px solid var(--edge);
   border-radius: var(--radius);
   background: var(--slate);
 }
+.bays small { grid-column: 1 / -1; color: var(--mist) }
 .bays button:hover { border-color: var(--mist) }
 .bays button[aria-pressed="true"] { border-color: var(--water); background: #17405e }
 

@@ -1,8 +1,10 @@
 // The run that's on the screen, and who is driving it.
+import storage
 import ./input
 import ./rules/bays { Bay }
 import ./rules/demo
 import ./rules/run { Run }
+import ./rules/score { Records, inspect }
 import ./rules/van { tick_seconds }
 
 // While the player is choosing a bay, its demo does the driving.
@@ -10,6 +12,12 @@ pub type Phase = choosing | driving | paused | finished
 
 pub var phase = Phase.choosing
 pub var run = Run(:learner)
+
+live saved = storage.slot("records", Records {})
+pub live records = @saved.value
+
+// Whether the run that just finished beat an earlier one.
+pub var is_new_best = false
 
 // The time that has passed and isn't yet a whole tick.
 var spare_seconds = 0.0
@@ -51,7 +59,14 @@ fn tick_demo() {
 
 fn tick_player() {
   @run.tick(input.controls)
-  if @run.is_over() { @phase = :finished }
+  if @run.is_over() { finish() }
+}
+
+fn finish() {
+  (bay, verdict) = (@run.bay, inspect(@run))
+  @phase = :finished
+  @is_new_best = @records.best(bay) is some(best) and verdict.beats(best)
+  @saved.change(it => it.enter(bay, verdict))
 }
 
 // A key that's let go in another window is never reported, so leaving the page pauses the run.

@@ -1,4 +1,5 @@
-// How a finished run is judged.
+// How a finished run is judged, and the best scores so far.
+import json { Json }
 import ./bays { Bay }
 import ./panels { Panel, panel_count }
 import ./run { Run }
@@ -8,6 +9,7 @@ import ./van { ticks_a_second }
 pub const misses_for_a_star = 3
 
 pub data Score { missed: Int, ticks: Int }
+pub Score is Json
 
 pub fn inspect(run: Run) -> Score {
   // The count is exactly the panels that are muddy or soapy.
@@ -26,4 +28,27 @@ pub fn Score.stars(self, bay: Bay) -> Int {
   } else {
     if @missed <= misses_for_a_star { 1 } else { 0 }
   }
+}
+
+pub fn Score.beats(self, other: Score) -> Bool {
+  @missed < other.missed or (@missed == other.missed and @ticks < other.ticks)
+}
+
+// The key is the bay's name.
+pub data Records { scores: Map<Text, Score> = Map() }
+pub Records is Json
+
+pub fn Records.best(self, bay: Bay) -> Score? { @scores.get(bay.name) }
+
+pub fn Records.enter(edit self, bay: Bay, score: Score) {
+  claim @best(bay) == score or @best(bay) == (old self).best(bay)
+  claim @best(bay) is some(kept) and not score.beats(kept)
+
+  // A record is never lost to a dirtier run, or to a slower one that's no cleaner.
+  claim if (old self).best(bay) is some(was) {
+    @best(bay) is some(kept) and (kept.missed, kept.ticks) <= (was.missed, was.ticks)
+  }
+
+  if @best(bay) is some(best) and not score.beats(best) { return }
+  @scores[bay.name] = score
 }

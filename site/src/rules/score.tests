@@ -5,3 +5,14 @@ test "the stars go by what was missed, and then by the bay's par" {
   expect Score { missed: 0, ticks: 2000 }.stars(:learner) == 3
   expect Score { missed: 0, ticks: 2001 }.stars(:lopsided) == 3
 }
+
+test "each bay keeps its cleanest run, and of those the fastest" {
+  var records = Records {}
+  for (missed, ticks) in [(3, 600), (1, 4000), (1, 3000), (1, 3500), (2, 700)] {
+    records.enter(:learner, Score { missed, ticks })
+  }
+
+  records.enter(:burst, Score { missed: 0, ticks: 100 })
+  expect records.best(:learner) == Score { missed: 1, ticks: 3000 }
+  expect records.best(:lopsided) is none
+}

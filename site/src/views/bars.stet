@@ -5,6 +5,7 @@ import ../game
 import ../rules/bays { Bay }
 import ../rules/panels { panel_count }
 import ../rules/run { clock_text }
+import ./stars { Stars }
 
 pub view Menu() {
   <header class="menu">
@@ -22,6 +23,14 @@ pub view Menu() {
 view BayButton(bay: Bay) {
   <button class="plain" aria-pressed={bay == game.run.bay} on.click={game.choose(bay)}>
     <strong>{bay.title}</strong>
+    if game.records.best(bay) is some(best) {
+      <Stars count={best.stars(bay)}/>
+      outcome = if best.missed == 0 { "Spotless" } else { "{best.missed} missed" }
+      <small>"{outcome} in {clock_text(best.ticks)}"</small>
+    } else {
+      <Stars count={0}/>
+      <small>"Par {bay.par} s"</small>
+    }
   </button>
 }
 

@@ -50,6 +50,7 @@ pub view Inspection(run: Run) {
       </h2>
       <strong>{clock_text(@verdict.ticks)}</strong>
       <p>{advice(@stars, run.bay)}</p>
+      if game.is_new_best { <span class="badge success">"New best"</span> }
     </div>
     if @verdict.missed == 0 {
       <Portrait body={run.body}/>

@@ -1,0 +1,31 @@
+import test_tabs { css, role }
+import ../driver { drive_spotless, hold_keys, start_driving }
+
+with test_tabs
+
+test "the best run outlasts a faster but dirtier one, and a reload" {
+  set_time_limit(2m)
+  tab = start_driving()
+  hold_keys(tab, ["up"], 7s)
+  tab.click("All bays")
+  expect tab.texts(css(".bays small")) == ["3 missed in 6.34 s", "Par 30 s", "Par 40 s", "Par 40 s"]
+
+  tab.click("Drive")
+  drive_spotless(tab, :learner)
+  expect tab.is_visible("New best")
+  tab.click("Wash again")
+  hold_keys(tab, ["up"], 7s)
+  expect not tab.is_visible("New best")
+
+  tab.reload()
+  expect tab.texts(css(".bays small")).first() == "Spotless in 6.78 s"
+  expect tab.count(role(:img, "3 of 3 stars")) == 1 and tab.count(role(:img, "0 of 3 stars")) == 3
+}
+
+test "a run is still inspected when the records can't be read or saved" {
+  tab = start_driving()
+  tab.store(:local, "records", "mud")
+  tab.set_storage_full(true)
+  hold_keys(tab, ["up"], 7s)
+  expect tab.is_visible("You missed 3 spots")
+}
