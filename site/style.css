@@ -134,3 +134,30 @@ dialog.inspection { width: min(46rem, 100vw - 1.5rem); max-width: none }
 .photo b { display: block; color: #16161d }
 .photo .ring { fill: none; stroke: #ff3b3b; stroke-width: 3; stroke-linecap: round }
 .photo.portrait { margin: 1.5rem 1rem; rotate: -1.2deg }
+
+/* The coach and the briefing */
+
+.coach { margin: 0; padding: 0.2rem 1rem 0; max-width: none; font-size: 0.95rem; text-align: center; color: #d5e5f2 }
+.coach b { color: var(--brush) }
+.dashboard + .coach.done { color: #9dffc4; font-weight: 700 }
+
+.briefing { display: grid; gap: 0.6rem; text-align: center }
+.briefing p { margin: 0 }
+.briefing :is(ol, .keys) { display: flex; flex-wrap: wrap; justify-content: center; gap: 0.4rem 1rem; margin: 0; padding: 0 }
+.briefing li { margin: 0; list-style: decimal inside; font-size: 1.3rem; font-style: italic; font-weight: 900; color: var(--soap) }
+.briefing li:nth-child(2) { color: var(--brush) }
+.briefing li:nth-child(3) { color: var(--water) }
+.briefing li::marker { color: inherit }
+.briefing kbd { margin-inline: 1px; padding: 0.1rem 0.45rem; border-radius: 0.3rem; background: #e3edf5; color: var(--night); font-size: 0.85rem; font-weight: 700 }
+
+.hall .briefing {
+  position: absolute;
+  inset: auto 0 2rem;
+  width: fit-content;
+  max-width: calc(100% - 1.5rem);
+  margin-inline: auto;
+  padding: 0.8rem 1.4rem;
+  border: 2px solid var(--edge);
+  border-radius: 1rem;
+  background: rgb(10 22 38 / 0.88);
+}

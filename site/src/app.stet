@@ -4,6 +4,7 @@ import ./game
 import ./input
 import ./paint/scene
 import ./views/bars { Dashboard, Menu, PauseDialog }
+import ./views/coach { Briefing, Coach }
 import ./views/inspection { Inspection }
 import ./views/strip { Strip }
 
@@ -39,12 +40,14 @@ fn press_key(event: KeyEvent) {
 view Page() {
   <main class="game dark" on.keydown={press_key(event)} on.keyup={input.release(event.code)}>
     if game.phase == :choosing { <Menu/> } else { <Dashboard/> }
+    <Coach/>
     <div class="hall">
       <canvas
         role="img"
         aria-label="The car wash, from above"
         on.mount={await animate(element)}
       ></canvas>
+      if game.phase == :driving and game.run.ticks == 0 { <Briefing/> }
     </div>
     <Strip/>
     if game.phase == :paused { <PauseDialog/> }

@@ -18,6 +18,12 @@ table badge(liquid: Liquid) -> Str {
   :mud   => "!"
 }
 
+table caption(liquid: Liquid) -> Str {
+  :soap => "SOAP"
+  :water => "RINSE"
+  :mud => "MUD"
+}
+
 pub fn draw_nozzle(pen: Pen, nozzle: Nozzle) {
   post = nozzle.post()
   center = post.spine.from
@@ -30,6 +36,9 @@ pub fn draw_nozzle(pen: Pen, nozzle: Nozzle) {
 // The mist ends where the jets do, so whatever stops them casts a dry shadow.
 pub fn draw_spray(pen: Pen, nozzle: Nozzle, fan: Fan, time: F64) {
   source = nozzle.position
+  middle = source + toward(nozzle.aim.to_radians()) * nozzle.reach * 0.52
+  label(pen, caption(fan.liquid), middle, 0.9, "rgb(255 255 255 / 0.6)")
+
   mist = pen.create_radial_gradient(source.x, source.y, 0, source.x, source.y, nozzle.reach)
   mist.add_color_stop(0, liquid_color(fan.liquid, 0.7))
   mist.add_color_stop(1, liquid_color(fan.liquid, 0.14))

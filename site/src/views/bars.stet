@@ -5,6 +5,7 @@ import ../game
 import ../rules/bays { Bay }
 import ../rules/panels { panel_count }
 import ../rules/run { clock_text }
+import ./coach { Briefing }
 import ./stars { Stars }
 
 pub view Menu() {
@@ -57,10 +58,14 @@ pub view PauseDialog() {
     class="pause"
     aria-label="Paused"
     on.close={game.resume()}
-    on.keydown={if event.key.lower_ascii() == "p" and not event.repeat { game.resume() }}
+    on.keydown={match event.key.lower_ascii() {
+      "p" if not event.repeat => game.resume()
+      "r" => game.start(game.run.bay)
+      else => return
+    }}
   >
     <h2>"Paused"</h2>
-    <p>{game.run.bay.hint}</p>
+    <Briefing/>
     <footer>
       <button on.click={game.choose(game.run.bay)}>"All bays"</button>
       <button class="primary" autofocus on.click={game.resume()}>"Keep driving"</button>

@@ -1,0 +1,48 @@
+// The words that tell the player how to drive, and what to do next.
+import ../game
+import ../rules/bodywork { Bodywork }
+import ../rules/coat { Stage }
+import ../rules/panels { Panel }
+
+fn advice(body: Bodywork) -> Text {
+  stages = Panel.all.map(panel => body.stage(panel))
+  furthest_behind = Stage.all.first_where(stage => stages.has(stage)) else panic("a van has panels")
+  waiting = stages.count(stage => stage == furthest_behind).with_noun("panel", "panels")
+  match furthest_behind {
+    :muddy => "{waiting} to soap. Turn the mud toward the pink spray."
+    :soaped => "{waiting} to scrub. Lean the pink lather on a brush."
+    :scrubbed => "{waiting} to rinse. Turn the foam toward the blue spray."
+    :clean => "Spotless! Head for the exit."
+  }
+}
+
+pub view Coach() {
+  <p class="coach" class.done={game.run.body.missed().is_empty()}>
+    if game.phase == :choosing {
+      <b>"Demo: "</b>
+      {game.run.bay.hint}
+    } else if game.run.ticks == 0 {
+      {game.run.bay.hint}
+    } else {
+      {advice(game.run.body)}
+    }
+  </p>
+}
+
+pub view Briefing() {
+  <aside class="briefing" aria-label="How to play">
+    <ol>
+      <li>"Soap"</li>
+      <li>"Scrub"</li>
+      <li>"Rinse"</li>
+    </ol>
+    <p class="keys">
+      <span><kbd>"↑"</kbd> <kbd>"↓"</kbd> " drive"</span>
+      <span><kbd>"←"</kbd> <kbd>"→"</kbd> " steer"</span>
+      <span><kbd>"Space"</kbd> " handbrake"</span>
+      <span><kbd>"R"</kbd> " restart"</span>
+      <span><kbd>"P"</kbd> " pause"</span>
+    </p>
+    <p>"Hold throttle, steering and handbrake together to pirouette."</p>
+  </aside>
+}
