@@ -161,3 +161,59 @@ dialog.inspection { width: min(46rem, 100vw - 1.5rem); max-width: none }
   border-radius: 1rem;
   background: rgb(10 22 38 / 0.88);
 }
+
+/* Touch screens */
+
+.touch-pad, .thumbs { display: none }
+
+@media (pointer: coarse) {
+  .briefing p.keys { display: none }
+  .thumbs { display: block }
+  .hall .briefing { bottom: 9.5rem; padding: 0.5rem 1rem; gap: 0 }
+  .touch-pad {
+    position: absolute;
+    inset: auto 0.6rem 0.6rem;
+    display: grid;
+    grid-template: ". . . . throttle" 4rem "left right . drift brake" 4rem / 4.5rem 4.5rem 1fr 4.5rem 4.5rem;
+    gap: 0.4rem;
+    touch-action: none;
+    user-select: none;
+    -webkit-user-select: none;
+  }
+}
+
+.touch-pad button { display: grid; place-content: center; border: 2px solid var(--mist); border-radius: 1.2rem; background: rgb(10 22 38 / 0.55); font-size: 1.6rem; font-weight: 800 }
+.touch-pad button.held { background: var(--water); color: var(--night) }
+.pad-left { grid-area: left }
+.pad-right { grid-area: right }
+.pad-throttle { grid-area: throttle }
+.pad-brake { grid-area: brake }
+.touch-pad .pad-drift { grid-area: drift; border-color: var(--soap); font-size: 1.1rem; font-style: italic }
+
+/* Small screens */
+
+@media (width < 65rem) {
+  .strip li { min-height: 2lh; white-space: normal; word-spacing: 100vw }
+  .strip .stage-clean { padding-bottom: 1lh }
+}
+
+@media (width < 40rem) {
+  .menu { grid-template-columns: 1fr; padding-inline: 0.75rem }
+  .bays { grid-template-columns: 1fr 1fr }
+  .dashboard { gap: 1rem; padding-inline: 0.75rem 0.25rem }
+  .dashboard h1 { display: none }
+  .dashboard p { flex-direction: column; line-height: 1.1 }
+  .coach { height: calc(2lh + 0.2rem) }
+  .strip { flex-wrap: wrap; padding-inline: 0.75rem; justify-content: center }
+  .strip > div { flex-basis: auto; max-width: max-content }
+  .strip li { flex: none; width: calc((100vw - 2.5rem) / 8) }
+}
+
+@media (height < 30rem) and (width >= 40rem) {
+  .menu, .dashboard { padding-top: 0.2rem; row-gap: 0 }
+  .menu hgroup p, .strip h2 { display: none }
+  .dashboard b { font-size: 1.2rem }
+  .strip { padding-block: 0.1rem }
+  .strip li { font-size: 0 }
+  .hall .briefing { bottom: 0.6rem }
+}

@@ -7,6 +7,7 @@ import ./views/bars { Dashboard, Menu, PauseDialog }
 import ./views/coach { Briefing, Coach }
 import ./views/inspection { Inspection }
 import ./views/strip { Strip }
+import ./views/touch_pad { TouchPad }
 
 // A longer gap between frames is a stall, and the game doesn't try to catch up with it.
 const longest_frame_ms = 125.0
@@ -48,6 +49,7 @@ view Page() {
         on.mount={await animate(element)}
       ></canvas>
       if game.phase == :driving and game.run.ticks == 0 { <Briefing/> }
+      if game.phase == :driving { <TouchPad/> }
     </div>
     <Strip/>
     if game.phase == :paused { <PauseDialog/> }

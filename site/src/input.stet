@@ -1,7 +1,8 @@
 // Which controls the player is holding.
 import ./rules/van { Axis, Controls }
 
-pub type Control = throttle | brake | left | right | handbrake
+// `drift` is the throttle and the handbrake at once, since a thumb can hold only one button.
+pub type Control = throttle | brake | left | right | handbrake | drift
 
 // Keys go by where they are, so W, A, S and D keep their shape on any layout.
 pub table control_of(code: Str) -> Control? {
@@ -17,15 +18,15 @@ pub table control_of(code: Str) -> Control? {
 var held = Map<Text, Control>()
 
 pub live controls = Controls {
-  pedal: axis(:brake, :throttle),
-  steering: axis(:left, :right),
-  handbrake: is_held(:handbrake),
+  pedal: axis(is_held(:brake), is_held(:throttle) or is_held(:drift)),
+  steering: axis(is_held(:left), is_held(:right)),
+  handbrake: is_held(:handbrake) or is_held(:drift),
 }
 
 pub fn is_held(control: Control) -> Bool { @held.any((_, other) => other == control) }
 
-fn axis(negative: Control, positive: Control) -> Axis {
-  if is_held(negative) == is_held(positive) { 0 } else if is_held(positive) { 1 } else { -1 }
+fn axis(negative: Bool, positive: Bool) -> Axis {
+  if negative == positive { 0 } else if positive { 1 } else { -1 }
 }
 
 pub fn hold(holder: Str, control: Control) { @held[holder] = control }

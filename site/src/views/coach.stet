@@ -43,6 +43,7 @@ pub view Briefing() {
       <span><kbd>"R"</kbd> " restart"</span>
       <span><kbd>"P"</kbd> " pause"</span>
     </p>
-    <p>"Hold throttle, steering and handbrake together to pirouette."</p>
+    <p class="keys">"Hold throttle, steering and handbrake together to pirouette."</p>
+    <p class="thumbs">"Hold Drift and steer to pirouette."</p>
   </aside>
 }
