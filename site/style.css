@@ -126,7 +126,6 @@ dialog.inspection { width: min(46rem, 100vw - 1.5rem); max-width: none }
   box-shadow: 0 0.3rem 0.8rem rgb(0 0 0 / 0.45);
   rotate: -2deg;
 }
-.photos:not(:has(> :nth-child(4))) .photo { flex-grow: 1; max-width: 12rem }
 .photo:nth-child(2n) { rotate: 2.5deg }
 .photo:nth-child(3n) { rotate: -0.8deg }
 .photo svg { display: block; width: 100%; background: linear-gradient(#33688a 78%, #1b3a55 0) }
@@ -134,6 +133,11 @@ dialog.inspection { width: min(46rem, 100vw - 1.5rem); max-width: none }
 .photo b { display: block; color: #16161d }
 .photo .ring { fill: none; stroke: #ff3b3b; stroke-width: 3; stroke-linecap: round }
 .photo.portrait { margin: 1.5rem 1rem; rotate: -1.2deg }
+.inspection footer { position: sticky; bottom: 0 }
+
+@media (width >= 40rem) and (height >= 30rem) {
+  .photos:not(:has(> :nth-child(4))) .photo { flex-grow: 1; max-width: 12rem }
+}
 
 /* The coach and the briefing */
 
@@ -169,7 +173,7 @@ dialog.inspection { width: min(46rem, 100vw - 1.5rem); max-width: none }
 @media (pointer: coarse) {
   .briefing p.keys { display: none }
   .thumbs { display: block }
-  .hall .briefing { bottom: 9.5rem; padding: 0.5rem 1rem; gap: 0 }
+  .hall .briefing { inset: 0.25rem 0 auto; padding: 0.5rem 1rem; gap: 0 }
   .touch-pad {
     position: absolute;
     inset: auto 0.6rem 0.6rem;
@@ -215,5 +219,5 @@ dialog.inspection { width: min(46rem, 100vw - 1.5rem); max-width: none }
   .dashboard b { font-size: 1.2rem }
   .strip { padding-block: 0.1rem }
   .strip li { font-size: 0 }
-  .hall .briefing { bottom: 0.6rem }
+  .hall .briefing { inset: auto 0 0.6rem }
 }
