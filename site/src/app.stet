@@ -19,7 +19,7 @@ fn animate(canvas: HTMLCanvasElement) {
     now = await Window.next_frame()
     game.advance(min(now - last_frame, longest_frame_ms) / 1000.0)
     last_frame = now
-    scene.draw(pen, game.run, now / 1000.0)
+    scene.draw(pen, game.run, game.effects, now / 1000.0)
   }
 }
 

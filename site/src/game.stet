@@ -1,17 +1,19 @@
 // The run that's on the screen, and who is driving it.
 import storage
 import ./input
+import ./paint/effects { Effects }
 import ./rules/bays { Bay }
 import ./rules/demo
 import ./rules/run { Run }
 import ./rules/score { Records, inspect }
-import ./rules/van { tick_seconds }
+import ./rules/van { Controls, tick_seconds }
 
 // While the player is choosing a bay, its demo does the driving.
 pub type Phase = choosing | driving | paused | finished
 
 pub var phase = Phase.choosing
 pub var run = Run(:learner)
+pub var effects = Effects()
 
 live saved = storage.slot("records", Records {})
 pub live records = @saved.value
@@ -27,6 +29,7 @@ pub fn start(bay: Bay) { begin(bay, :driving) }
 
 fn begin(bay: Bay, first_phase: Phase) {
   @run = Run(bay)
+  @effects = Effects()
   @phase = first_phase
   input.release_all()
 }
@@ -52,13 +55,18 @@ pub fn advance(seconds: F64) {
   }
 }
 
+fn tick(controls: Controls) {
+  @run.tick(controls)
+  @effects.follow(@run)
+}
+
 fn tick_demo() {
-  @run.tick(demo.controls_at(@run.bay, @run.ticks))
+  tick(demo.controls_at(@run.bay, @run.ticks))
   if @run.is_over() { choose(@run.bay) }
 }
 
 fn tick_player() {
-  @run.tick(input.controls)
+  tick(input.controls)
   if @run.is_over() { finish() }
 }
 

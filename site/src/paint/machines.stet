@@ -19,9 +19,9 @@ table badge(liquid: Liquid) -> Str {
 }
 
 table caption(liquid: Liquid) -> Str {
-  :soap => "SOAP"
+  :soap  => "SOAP"
   :water => "RINSE"
-  :mud => "MUD"
+  :mud   => "MUD"
 }
 
 pub fn draw_nozzle(pen: Pen, nozzle: Nozzle) {

@@ -3,14 +3,16 @@ import browser
 import ../rules/run { Run }
 import ../rules/vector { Vector, xy }
 import ./camera
+import ./effects { Effects }
 import ./hall
 import ./machines
 import ./drawing { Pen }
 import ./vehicle
 
-pub fn draw(pen: Pen, run: Run, time: F64) {
+pub fn draw(pen: Pen, run: Run, effects: Effects, time: F64) {
   begin_frame(pen, run.van.position)
   hall.draw_floor(pen, run.layout)
+  effects.draw_marks(pen)
   hall.draw_lather(pen, run.floor)
   for brush in run.layout.brushes { machines.draw_brush(pen, brush, time) }
   for index, nozzle in run.layout.nozzles {
@@ -18,6 +20,7 @@ pub fn draw(pen: Pen, run: Run, time: F64) {
   }
 
   vehicle.draw_van(pen, run.van, run.body)
+  effects.draw_specks(pen)
   hall.draw_walls(pen, run.layout.walls())
   for nozzle in run.layout.nozzles { machines.draw_nozzle(pen, nozzle) }
 }

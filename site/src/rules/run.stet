@@ -26,7 +26,9 @@ pub type Run {
   pub readonly fans: List<Fan> = [],
   pub readonly ticks: Int = 0,
 
-  // Where brushes touched the van in the last tick, and how fast it hit anything hard.
+  // In the last tick: the panels that changed stage, where brushes touched the van, and how fast it
+  // hit anything hard.
+  pub readonly changed: List<Panel> = [],
   pub readonly rubs: List<Vector> = [],
   pub readonly impact: F64 = 0.0,
 
@@ -94,12 +96,15 @@ fn Run.aim_nozzles(edit self) {
 
 fn Run.wash(edit self) {
   pose = @van.pose()
+  @changed.clear()
   for panel in Panel.all {
+    before = @body.stage(panel)
     for fan in @fans {
       if fan.jets.any(jet => jet.panel == panel) { @body.treat(panel, fan.liquid.treatment) }
     }
 
     if @layout.brushes.any(brush => brush.touches(panel.edge(pose))) { @body.treat(panel, :scrub) }
+    if @body.stage(panel) != before { @changed.push(panel) }
   }
 }
 
