@@ -3,6 +3,7 @@ import browser
 import ./game
 import ./input
 import ./paint/scene
+import ./sound
 import ./views/bars { Dashboard, Menu, PauseDialog }
 import ./views/coach { Briefing, Coach }
 import ./views/inspection { Inspection }
@@ -29,6 +30,7 @@ fn press_key(event: KeyEvent) {
     input.hold(event.code, control)
   } else if not event.repeat {
     match event.key.lower_ascii() {
+      "m" => sound.toggle()
       "r" => game.start(game.run.bay)
       "p" | "escape" => game.pause()
       else => return

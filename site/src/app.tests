@@ -46,3 +46,12 @@ test "Space is the handbrake even when a button has the focus" {
   hold_keys(tab, ["up", "space"], 1s)
   expect clock(tab) == "1.00 s"
 }
+
+test "the sound stays off after a reload" {
+  tab = start_driving()
+  tab.press("m")
+  tab.reload()
+  tab.click("Drive")
+  tab.click("Unmute")
+  expect tab.is_visible("Mute")
+}

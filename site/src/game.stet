@@ -7,6 +7,7 @@ import ./rules/demo
 import ./rules/run { Run }
 import ./rules/score { Records, inspect }
 import ./rules/van { Controls, tick_seconds }
+import ./sound
 
 // While the player is choosing a bay, its demo does the driving.
 pub type Phase = choosing | driving | paused | finished
@@ -25,17 +26,23 @@ pub var is_new_best = false
 var spare_seconds = 0.0
 
 pub fn choose(bay: Bay) { begin(bay, :choosing) }
-pub fn start(bay: Bay) { begin(bay, :driving) }
+
+pub fn start(bay: Bay) {
+  sound.wake()
+  begin(bay, :driving)
+}
 
 fn begin(bay: Bay, first_phase: Phase) {
   @run = Run(bay)
   @effects = Effects()
   @phase = first_phase
+  sound.hush()
   input.release_all()
 }
 
 pub fn pause() {
   if @phase == :driving { @phase = :paused }
+  sound.hush()
   input.release_all()
 }
 
@@ -67,12 +74,14 @@ fn tick_demo() {
 
 fn tick_player() {
   tick(input.controls)
+  sound.follow(@run)
   if @run.is_over() { finish() }
 }
 
 fn finish() {
   (bay, verdict) = (@run.bay, inspect(@run))
   @phase = :finished
+  sound.hush()
   @is_new_best = @records.best(bay) is some(best) and verdict.beats(best)
   @saved.change(it => it.enter(bay, verdict))
 }

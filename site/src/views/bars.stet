@@ -5,6 +5,7 @@ import ../game
 import ../rules/bays { Bay }
 import ../rules/panels { panel_count }
 import ../rules/run { clock_text }
+import ../sound
 import ./coach { Briefing }
 import ./stars { Stars }
 
@@ -43,6 +44,13 @@ pub view Dashboard() {
     </p>
     <p class="tally"><b>"{game.run.body.clean_count()}/{panel_count}"</b> <small>"clean"</small></p>
     <div class="tools">
+      <button
+        class="ghost icon"
+        aria-label={if sound.is_on { "Mute" } else { "Unmute" }}
+        on.click={sound.toggle()}
+      >
+        <Icon name={if sound.is_on { icons.volume_2 } else { icons.volume_x }}/>
+      </button>
       <button class="ghost icon" aria-label="Restart" on.click={game.start(game.run.bay)}>
         <Icon name={icons.rotate_ccw}/>
       </button>
