@@ -1,13 +1,13 @@
 // One trip through a bay, from the start to the exit.
 import ./bays { Bay, Layout }
 import ./bodywork { Bodywork }
-import ./contact { bounce_off }
+import ./contact { Brush, bounce_off }
 import ./floor { Floor }
 import ./panels { Panel }
 import ./shapes { Solid }
 import ./spray { Jet, Liquid }
 import ./van { Controls, Grip, Van, axle_offset, tick_seconds, ticks_a_second }
-import ./vector { Vector, xy }
+import ./vector { Pose, Vector, xy }
 
 // These are in tiles' worth of lather a second, from one soapy panel or one jet.
 const drip_rate = 0.9
@@ -99,13 +99,27 @@ fn Run.wash(edit self) {
   @changed.clear()
   for panel in Panel.all {
     before = @body.stage(panel)
-    for fan in @fans {
-      if fan.jets.any(jet => jet.panel == panel) { @body.treat(panel, fan.liquid.treatment) }
-    }
-
-    if @layout.brushes.any(brush => brush.touches(panel.edge(pose))) { @body.treat(panel, :scrub) }
+    wash_panel(edit @body, panel, pose, @fans, @layout.brushes)
     if @body.stage(panel) != before { @changed.push(panel) }
   }
+}
+
+fn wash_panel(edit body: Bodywork, panel: Panel, pose: Pose, fans: [Fan], brushes: [Brush]) {
+  // Nothing changes unless a jet ends on the panel or a brush touches it.
+  spec is_sprayed = any fan in fans {
+    any jet in fan.jets { jet.panel == panel }
+  }
+
+  spec is_brushed = any brush in brushes { brush.touches(panel.edge(pose)) }
+  claim is_sprayed or is_brushed or identical(body, old body)
+
+  for fan in fans {
+    invariant is_sprayed or identical(body, old body)
+
+    if fan.jets.any(jet => jet.panel == panel) { body.treat(panel, fan.liquid.treatment) }
+  }
+
+  if brushes.any(brush => brush.touches(panel.edge(pose))) { body.treat(panel, :scrub) }
 }
 
 fn Run.spread_lather(edit self) {

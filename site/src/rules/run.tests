@@ -57,3 +57,28 @@ test "however it's driven, the van stays out of the walls" (bay: Bay, moves: [Co
     expect run.van.position.x > 0.0 and 0.0 < run.van.position.y < 24.0
   }
 }
+
+fn wetted_when_parked(bay: Bay, position: Vector) -> List<Panel> {
+  var run = Run(bay)
+  run.van.position = position
+  run.aim_nozzles()
+  Panel.all.filter(panel => run.fans.any(fan => fan.jets.any(jet => jet.panel == panel)))
+}
+
+test "a bay's own pillars and walls shelter the van" {
+  expect wetted_when_parked(:backward, xy(39.5, 7)).is_empty()
+  expect wetted_when_parked(:backward, xy(39.5, 10)).has(:grille)
+  expect wetted_when_parked(:burst, xy(47, 17)).is_empty()
+  expect wetted_when_parked(:burst, xy(40, 17)).has(:left_cab_door)
+}
+
+test "the lather under the van is what its tires feel" {
+  var dry = Run(:learner), soapy = Run(:learner)
+  for x in 0..8 { soapy.floor.add_lather(xy(F64(x), 12), 1.0) }
+  for _ in 0..50 {
+    dry.tick(Controls { pedal: 1 })
+    soapy.tick(Controls { pedal: 1 })
+  }
+
+  expect soapy.van.velocity.x < dry.van.velocity.x * 0.8
+}

@@ -35,11 +35,17 @@ spec fn is_exposed(panel: Panel, ray: Ray, reach: F64, van: Pose, solids: [Solid
     and not is_behind_panel
 }
 
-fn cast(ray: Ray, reach: F64, van: Pose, solids: [Solid]) -> Jet {
-  // Spray reaches only a panel that faces it with nothing in between.
-  claim if result.panel is some(panel) { is_exposed(panel, ray, reach, van, solids) }
+// Spray reaches only a panel that faces it with nothing in between.
+spec fn is_fair(jet: Jet, reach: F64, van: Pose, solids: [Solid]) -> Bool {
+  panel = jet.panel else return true
+  is_exposed(panel, jet.ray, reach, van, solids)
+}
 
-  // It does reach such a panel, unless it lands just on the seam with another.
+fn cast(ray: Ray, reach: F64, van: Pose, solids: [Solid]) -> Jet {
+  claim identical(result.ray, ray)
+  claim is_fair(result, reach, van, solids)
+
+  // An exposed panel is wetted, unless the jet lands just on the seam with another.
   claim every panel: Panel {
     is_on_seam = any other: Panel {
       other != panel and distance_to_panel(ray, other, van) == distance_to_panel(ray, panel, van)
@@ -84,9 +90,22 @@ fn cast(ray: Ray, reach: F64, van: Pose, solids: [Solid]) -> Jet {
 }
 
 pub fn Nozzle.jets(self, van: Pose, solids: [Solid]) -> List<Jet> {
+  claim every jet in result { is_fair(jet, @reach, van, solids) }
+
+  var jets = List<Jet>()
+  for ray in @rays() {
+    invariant every jet in jets { is_fair(jet, @reach, van, solids) }
+
+    jets.push(cast(ray, @reach, van, solids))
+  }
+
+  jets
+}
+
+fn Nozzle.rays(self) -> List<Ray> {
   List.filled_by(jets_in_a_fan, index => {
     angle = @aim + @spread * (F64(index) / F64(jets_in_a_fan - 1) - 0.5)
-    cast(Ray { origin: @position, direction: toward(angle.to_radians()) }, @reach, van, solids)
+    Ray { origin: @position, direction: toward(angle.to_radians()) }
   })
 }
 
