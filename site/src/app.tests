@@ -55,3 +55,20 @@ test "the sound stays off after a reload" {
   tab.click("Unmute")
   expect tab.is_visible("Mute")
 }
+
+test "the demo plays round and round, and is never inspected or recorded" {
+  set_time_limit(2m)
+  tab = open_game()
+  wait(6s)
+  expect tab.count(css(".strip .stage-clean")) == 15
+  wait(1s)
+  expect tab.count(css(".strip .stage-muddy")) == 15
+  expect tab.count(css("dialog")) == 0 and tab.stored(:local, "records") is none
+}
+
+test "nothing that someone does at random breaks the page" {
+  set_time_limit(3m)
+  tab = start_driving()
+  tab.set_frame_rate(2)
+  tab.run_random_steps(30)
+}
