@@ -43,8 +43,8 @@ fn draw_exit(pen: Pen, exit: Vector) {
 }
 
 pub fn draw_lather(pen: Pen, floor: Floor) {
-  draw_blobs(pen, floor, size: 0.8, wander: 0.4, color: "rgb(255 205 236 / 0.2)")
-  draw_blobs(pen, floor, size: 0.36, wander: -0.9, color: "rgb(255 235 248 / 0.2)")
+  draw_blobs(pen, floor, size: 0.8, wander: 0.4, color: "rgb(255 170 225 / 0.26)")
+  draw_blobs(pen, floor, size: 0.36, wander: -0.9, color: "rgb(255 235 248 / 0.3)")
   draw_blobs(pen, floor, size: 0.12, wander: 1.3, color: "rgb(255 255 255 / 0.5)")
 }
 
