@@ -114,8 +114,6 @@ fn wash_panel(edit body: Bodywork, panel: Panel, pose: Pose, fans: [Fan], brushe
   claim is_sprayed or is_brushed or identical(body, old body)
 
   for fan in fans {
-    invariant is_sprayed or identical(body, old body)
-
     if fan.jets.any(jet => jet.panel == panel) { body.treat(panel, fan.liquid.treatment) }
   }
 

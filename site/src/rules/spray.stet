@@ -93,11 +93,7 @@ pub fn Nozzle.jets(self, van: Pose, solids: [Solid]) -> List<Jet> {
   claim every jet in result { is_fair(jet, @reach, van, solids) }
 
   var jets = List<Jet>()
-  for ray in @rays() {
-    invariant every jet in jets { is_fair(jet, @reach, van, solids) }
-
-    jets.push(cast(ray, @reach, van, solids))
-  }
+  for ray in @rays() { jets.push(cast(ray, @reach, van, solids)) }
 
   jets
 }
