@@ -25,13 +25,22 @@ It's written in Stet, whose pages are experimental, and it has been tried only i
 
 ## The rules, and how they're checked
 
-**A panel becomes clean only after soap, scrubbing and rinsing, in that order.** Each step takes
-0.12 s of contact. Water on soap that hasn't been scrubbed in makes a panel muddy again after 0.6 s,
-as does the mud in the last bay. Anything else that's out of order does nothing.
+**A panel becomes clean only after soap, scrubbing and rinsing, in that order.** Each panel has one
+meter, which help raises and harm lowers, and which starts at 0 in each stage.
+
+| For each 0.01 s of | The meter |
+|-|-|
+| Help: the step that the panel needs next | gains 5. At 60, the panel moves on a stage |
+| Harm: mud on a soapy or clean panel, or water on soap that hasn't been scrubbed in | loses 1. At -60, the panel is muddy again |
+| Anything else, or nothing | stays where it is |
+
+So from 0, a step takes 0.12 s and harm takes 0.6 s. After harm, a step can take up to 0.24 s, and
+part of a step can put off harm for up to 1.19 s. Nothing helps a clean panel, so its splashes of
+mud add up to 0.6 s, however much water comes between them.
 
 - Proved: a clean panel has had those three treatments in that order since it last turned muddy.
-  Only mud or an early rinse sets it back.
-- Only tested: the timings, and that a proper wash always does clean a panel.
+  Only mud or an early rinse sets it back. The meter and the times are as above, and 0.24 s each of
+  soap, scrubbing and rinsing, with nothing else, cleans a panel whatever has happened to it.
 
 **Spray reaches only the panels that face it with nothing in between.** A nozzle throws thirteen
 jets. Walls, pillars, brushes, other nozzles and the van itself all stop them.

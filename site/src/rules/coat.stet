@@ -5,7 +5,8 @@ pub type Stage = muddy | soaped | scrubbed | clean
 
 pub type Treatment = soap | scrub | rinse | mud
 
-// A panel moves on when its progress reaches this, and is muddy again when it falls as far below 0.
+// Help and harm move one meter, `progress`, in opposite directions. A panel moves on when that
+// reaches this, and is muddy again when it falls as far below 0.
 const full_dose = 60
 
 // The right treatment works five times as fast as a harmful one, so a brief splash is forgiven.
@@ -55,15 +56,30 @@ pub type Coat {
   claim if @stage == :clean { has_soap_then_scrub_then_rinse(@history) }
 
 pub fn Coat.new() -> Coat {
-  claim result.stage == :muddy
+  claim result.stage == :muddy and result.progress == 0 and result.history == []
 
   Coat {}
+}
+
+// The rule as README.md gives it. These share neither the tables nor the constants with the code.
+pub spec fn is_needed(stage: Stage, treatment: Treatment) -> Bool {
+  (stage, treatment) is (:muddy, :soap) | (:soaped, :scrub) | (:scrubbed, :rinse)
+}
+
+pub spec fn is_harmful(stage: Stage, treatment: Treatment) -> Bool {
+  (treatment == :mud and stage != :muddy) or (treatment == :rinse and stage == :soaped)
 }
 
 // Gives the panel one tick's worth of a treatment.
 pub fn Coat.treat(edit self, treatment: Treatment) {
   spec was = old @stage
   claim @history == if @stage == :muddy and was != :muddy { [] } else { old @history + [treatment] }
+
+  spec meter = old @progress
+    + if is_needed(was, treatment) { 5 } else if is_harmful(was, treatment) { -1 } else { 0 }
+  claim if meter >= 60 { Int(@stage) == Int(was) + 1 and @progress == 0 }
+  claim if meter <= -60 { @stage == :muddy and @progress == 0 }
+  claim if -60 < meter < 60 { @stage == was and @progress == meter }
 
   // Work is never lost, except to mud, or to water on soap that hasn't been scrubbed in.
   claim if Int(@stage) < Int(was) {
@@ -86,3 +102,82 @@ pub fn Coat.treat(edit self, treatment: Treatment) {
 }
 
 pub fn Stage.is_soapy(self) -> Bool { self is :soaped | :scrubbed }
+
+pub spec fn Coat.after(self, treatment: Treatment) -> Coat {
+  var coat = self
+  coat.treat(treatment)
+  coat
+}
+
+// The coat after some ticks of one treatment, and nothing else.
+spec fn Coat.soaked(self, treatment: Treatment, ticks: Int) -> Coat {
+  if ticks <= 0 { self } else { @soaked(treatment, ticks - 1).after(treatment) }
+}
+
+// A step takes 12 ticks from a meter at 0, and never more than 24. Going on for longer is harmless.
+pub proof fn time_for_a_step(coat: Coat, treatment: Treatment, ticks: Int) {
+  require is_needed(coat.stage, treatment), ticks >= 0
+
+  spec after = coat.soaked(treatment, ticks)
+  claim if coat.progress + 5 * ticks >= 60 {
+    Int(after.stage) == Int(coat.stage) + 1 and after.progress == 0
+  } else {
+    after.stage == coat.stage and after.progress == coat.progress + 5 * ticks
+  }
+
+  claim if coat.progress == 0 { (after.stage != coat.stage) == (ticks >= 12) }
+  claim if ticks >= 24 { after.stage != coat.stage }
+
+  if ticks > 0 { time_for_a_step(coat, treatment, ticks - 1) }
+}
+
+// Harm takes 60 ticks from a meter at 0, and never more than 119.
+pub proof fn time_for_harm(coat: Coat, treatment: Treatment, ticks: Int) {
+  require is_harmful(coat.stage, treatment), ticks >= 0
+
+  spec after = coat.soaked(treatment, ticks)
+  claim if coat.progress - ticks <= -60 {
+    after.stage == :muddy
+  } else {
+    after.stage == coat.stage and after.progress == coat.progress - ticks
+  }
+
+  claim if coat.progress == 0 { (after.stage == :muddy) == (ticks >= 60) }
+  claim if ticks >= 119 { after.stage == :muddy }
+
+  if ticks > 0 { time_for_harm(coat, treatment, ticks - 1) }
+}
+
+// Anything else leaves the meter where it is, however long it goes on.
+pub proof fn the_rest_does_nothing(coat: Coat, treatment: Treatment, ticks: Int) {
+  require not is_needed(coat.stage, treatment), not is_harmful(coat.stage, treatment)
+
+  spec after = coat.soaked(treatment, ticks)
+  claim after.stage == coat.stage and after.progress == coat.progress
+
+  if ticks > 0 { the_rest_does_nothing(coat, treatment, ticks - 1) }
+}
+
+// No panel is ever past saving.
+pub proof fn a_proper_wash_cleans(coat: Coat, soap: Int, scrub: Int, rinse: Int) {
+  require soap >= 24, scrub >= 24, rinse >= 24
+
+  claim coat.soaked(:soap, soap).soaked(:scrub, scrub).soaked(:rinse, rinse).stage == :clean
+
+  soak(coat, :soap, soap)
+  soak(coat.soaked(:soap, soap), :scrub, scrub)
+  soak(coat.soaked(:soap, soap).soaked(:scrub, scrub), :rinse, rinse)
+}
+
+proof fn soak(coat: Coat, treatment: Treatment, ticks: Int) {
+  require ticks >= 24, not is_harmful(coat.stage, treatment)
+
+  claim Int(coat.soaked(treatment, ticks).stage)
+    == Int(coat.stage) + if is_needed(coat.stage, treatment) { 1 } else { 0 }
+
+  if is_needed(coat.stage, treatment) {
+    time_for_a_step(coat, treatment, ticks)
+  } else {
+    the_rest_does_nothing(coat, treatment, ticks)
+  }
+}

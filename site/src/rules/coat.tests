@@ -26,6 +26,30 @@ test "an early rinse takes the soap off, unless it's only a splash" {
   expect stage_after([(:soap, 12), (:rinse, 60), (:scrub, 99), (:rinse, 99)]) == :muddy
 }
 
+test "harm that has been done makes the next step longer" {
+  expect stage_after([(:soap, 12), (:rinse, 59), (:scrub, 23)]) == :soaped
+  expect stage_after([(:soap, 12), (:rinse, 59), (:scrub, 24)]) == :scrubbed
+}
+
+test "a step that's half done puts off harm" {
+  expect stage_after([(:soap, 12), (:scrub, 11), (:rinse, 114)]) == :soaped
+  expect stage_after([(:soap, 12), (:scrub, 11), (:rinse, 115)]) == :muddy
+}
+
+test "splashes of mud add up on a clean panel, and no machine takes them off" {
+  between = each(Treatment.soap, :scrub, :rinse)
+  splashed = [(Treatment.soap, 12), (:scrub, 12), (:rinse, 12), (:mud, 59), (between, 500)]
+  expect stage_after(splashed) == :clean
+  expect stage_after(splashed + [(:mud, 1)]) == :muddy
+}
+
+test "the meter starts again at each stage, and mud leaves a muddy panel's alone" {
+  splashed = [(Treatment.soap, 12), (:mud, 59), (:scrub, 24)]
+  expect stage_after(splashed + [(:mud, 59)]) == :scrubbed
+  expect stage_after(splashed + [(:mud, 60), (:soap, 11)]) == :muddy
+  expect stage_after(splashed + [(:mud, 60), (:soap, 11), (:mud, 500), (:soap, 1)]) == :soaped
+}
+
 test "only mud spoils a clean panel" {
   last = each(Treatment.all)
   stage = stage_after([(:soap, 12), (:scrub, 12), (:rinse, 12), (last, 200)])
