@@ -25,7 +25,7 @@ spec fn distance_to_panel(ray: Ray, panel: Panel, van: Pose) -> F64 {
 }
 
 // The panel faces the ray's source and is in reach, and neither a solid nor a panel is nearer.
-spec fn is_exposed(panel: Panel, ray: Ray, reach: F64, van: Pose, solids: [Solid]) -> Bool {
+pub spec fn is_exposed(panel: Panel, ray: Ray, reach: F64, van: Pose, solids: [Solid]) -> Bool {
   distance = distance_to_panel(ray, panel, van)
   is_behind_solid = any solid in solids { ray.distance_to_solid(solid) <= distance }
   is_behind_panel = any other: Panel { distance_to_panel(ray, other, van) < distance }
@@ -41,18 +41,43 @@ spec fn is_fair(jet: Jet, reach: F64, van: Pose, solids: [Solid]) -> Bool {
   is_exposed(panel, jet.ray, reach, van, solids)
 }
 
+// An exposed panel is wetted, unless the jet lands just on the seam with another.
+spec fn is_thorough(jet: Jet, reach: F64, van: Pose, solids: [Solid]) -> Bool {
+  every panel: Panel {
+    distance = distance_to_panel(jet.ray, panel, van)
+    is_on_seam = any other: Panel {
+      other != panel and distance_to_panel(jet.ray, other, van) == distance
+    }
+
+    if is_exposed(panel, jet.ray, reach, van, solids) and not is_on_seam { jet.panel == panel }
+  }
+}
+
+// The jet goes as far as the first thing that it meets, or else to the end of its reach.
+spec fn stops_at_first(jet: Jet, reach: F64, van: Pose, solids: [Solid]) -> Bool {
+  passes_solid = any solid in solids { jet.ray.distance_to_solid(solid) < jet.length }
+  passes_panel = any panel: Panel { distance_to_panel(jet.ray, panel, van) < jet.length }
+  meets_solid = any solid in solids { jet.ray.distance_to_solid(solid) == jet.length }
+  meets_panel = any panel: Panel { distance_to_panel(jet.ray, panel, van) == jet.length }
+  not (passes_solid or passes_panel or reach < jet.length)
+    and (meets_solid or meets_panel or identical(jet.length, reach))
+}
+
+// These are the nozzle's thirteen jets, with the van and the solids where they are.
+pub spec fn Nozzle.throws(self, jets: [Jet], van: Pose, solids: [Solid]) -> Bool {
+  jets.size == 13 and every index, jet in jets {
+    identical(jet.ray, @ray(index))
+      and is_fair(jet, @reach, van, solids)
+      and is_thorough(jet, @reach, van, solids)
+      and stops_at_first(jet, @reach, van, solids)
+  }
+}
+
 fn cast(ray: Ray, reach: F64, van: Pose, solids: [Solid]) -> Jet {
   claim identical(result.ray, ray)
   claim is_fair(result, reach, van, solids)
-
-  // An exposed panel is wetted, unless the jet lands just on the seam with another.
-  claim every panel: Panel {
-    is_on_seam = any other: Panel {
-      other != panel and distance_to_panel(ray, other, van) == distance_to_panel(ray, panel, van)
-    }
-
-    if is_exposed(panel, ray, reach, van, solids) and not is_on_seam { result.panel == panel }
-  }
+  claim is_thorough(result, reach, van, solids)
+  claim stops_at_first(result, reach, van, solids)
 
   var length = reach
   for at, solid in solids {
@@ -90,19 +115,16 @@ fn cast(ray: Ray, reach: F64, van: Pose, solids: [Solid]) -> Jet {
 }
 
 pub fn Nozzle.jets(self, van: Pose, solids: [Solid]) -> List<Jet> {
-  claim every jet in result { is_fair(jet, @reach, van, solids) }
+  claim @throws(result, van, solids)
 
-  var jets = List<Jet>()
-  for ray in @rays() { jets.push(cast(ray, @reach, van, solids)) }
-
-  jets
+  List.filled_by(jets_in_a_fan, index => cast(@ray(index), @reach, van, solids))
 }
 
-fn Nozzle.rays(self) -> List<Ray> {
-  List.filled_by(jets_in_a_fan, index => {
-    angle = @aim + @spread * (F64(index) / F64(jets_in_a_fan - 1) - 0.5)
-    Ray { origin: @position, direction: toward(angle.to_radians()) }
-  })
+fn Nozzle.ray(self, index: Int) -> Ray {
+  claim identical(result.origin, @position)
+
+  angle = @aim + @spread * (F64(index) / F64(jets_in_a_fan - 1) - 0.5)
+  Ray { origin: @position, direction: toward(angle.to_radians()) }
 }
 
 // The post that carries the nozzle stands just behind it.

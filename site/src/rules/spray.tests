@@ -12,6 +12,18 @@ fn wetted(nozzle: Nozzle, solids: [Solid]) -> List<Panel> {
   Panel.all.filter(panel => jets.any(jet => jet.panel == panel))
 }
 
+test "a fan's jets are spread evenly, to both sides of its aim" {
+  nozzle = Nozzle { liquid: :water, position: xy(40, 40), aim: 100, spread: 60, reach: 9.5 }
+  jets = nozzle.jets(parked, [])
+  expect jets.map(jet => jet.ray.direction.angle().to_degrees().round())
+    == [70.0, 75.0, 80.0, 85.0, 90.0, 95.0, 100.0, 105.0, 110.0, 115.0, 120.0, 125.0, 130.0]
+  expect jets.all(jet => (jet.end() - xy(40, 40)).length().is_near(9.5, 1e-9))
+}
+
+test "a nozzle that's poked into the van wets no panel from inside" {
+  expect wetted(Nozzle { ..on_the_left, position: xy(-0.2, -1.2) }, []).is_empty()
+}
+
 test "spray wets the near side and not the far one" {
   expect wetted(on_the_left, []) == Panel.all.filter(panel => panel.side == :left)
 }
