@@ -28,6 +28,8 @@ fn wall(from: Vector, to: Vector) -> Solid { Solid { spine: Segment { from, to }
 
 // The hall's own walls, and whatever stands inside them.
 pub fn Layout.walls(self) -> List<Solid> {
+  claim result.size == 5 + @obstacles.size and identical(result[5..], @obstacles[..])
+
   (east, south) = (F64(hall_width), F64(hall_depth))
   jamb = xy(0, door_width / 2.0)
   corners = [@exit - jamb, xy(east, 0), xy(0, 0), xy(0, south), xy(east, south), @exit + jamb]

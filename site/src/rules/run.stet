@@ -1,10 +1,10 @@
 // One trip through a bay, from the start to the exit.
 import ./bays { Bay, Layout }
 import ./bodywork { Bodywork }
-import ./contact { Brush, bounce_off }
+import ./contact { Brush, bounce_off, shaft_radius }
 import ./floor { Floor }
 import ./panels { Panel }
-import ./shapes { Solid }
+import ./shapes { Solid, pillar }
 import ./spray { Jet, Liquid }
 import ./van { Controls, Grip, Van, axle_offset, tick_seconds, ticks_a_second }
 import ./vector { Pose, Vector, xy }
@@ -36,9 +36,33 @@ pub type Run {
   stops_van: List<Solid>,
   stops_spray: List<Solid>,
 }
+  claim identical(@stops_spray, all_that_stands(@layout, brush => brush.radius))
+  claim identical(@stops_van, all_that_stands(@layout, _ => shaft_radius))
+
+// Every wall, pillar, nozzle's post and brush in a bay.
+spec fn all_that_stands(layout: Layout, radius_of: fn(Brush) -> F64) -> [Solid] {
+  layout.walls()
+    + layout.nozzles.map(nozzle => nozzle.post())
+    + layout.brushes.map(brush => pillar(brush.center, radius_of(brush)))
+}
+
+// Each nozzle has its own fan, of its own liquid, which is thrown at the van where it is now.
+spec fn Run.is_aimed(self) -> Bool {
+  @fans.size == @layout.nozzles.size and every index, nozzle in @layout.nozzles {
+    @fans[index].liquid == nozzle.liquid
+      and nozzle.throws(@fans[index].jets, @van.pose(), @stops_spray)
+  }
+}
 
 pub fn Run.new(bay: Bay) -> Run {
-  layout = bay.layout()
+  claim result.bay == bay and identical(result.layout, bay.layout())
+  claim result.ticks == 0 and result.is_aimed()
+  claim every panel: Panel { result.body.stage(panel) == :muddy }
+
+  Run.laid_out(bay, bay.layout())
+}
+
+fn Run.laid_out(bay: Bay, take layout: Layout) -> Run {
   fixed = layout.walls() + layout.nozzles.map(nozzle => nozzle.post())
   var run = Run {
     bay,
@@ -66,6 +90,15 @@ pub fn Run.grip(self) -> Grip {
 pub fn Run.tick(edit self, controls: Controls) {
   // Once the van is out, nothing changes, so the strip and the inspection see the same van.
   claim if (old self).is_over() { identical(self, old self) }
+
+  spec is_running = not (old self).is_over() and (old @ticks != 0 or controls.pedal != 0)
+  claim if is_running {
+    @ticks == old @ticks + 1 and @is_aimed()
+  } else {
+    identical(self, old self)
+  }
+
+  claim @bay == old @bay and identical(@layout, old @layout)
 
   if @is_over() or (@ticks == 0 and controls.pedal == 0) { return }
   @ticks += 1

@@ -1,3 +1,5 @@
+import ./spray { Nozzle }
+
 fn straight_on(bay: Bay, until_x: F64) -> Run {
   var run = Run(bay)
   for _ in 0..1500 {
@@ -58,11 +60,15 @@ test "however it's driven, the van stays out of the walls" (bay: Bay, moves: [Co
   }
 }
 
+fn wetted(run: Run) -> List<Panel> {
+  Panel.all.filter(panel => run.fans.any(fan => fan.jets.any(jet => jet.panel == panel)))
+}
+
 fn wetted_when_parked(bay: Bay, position: Vector) -> List<Panel> {
   var run = Run(bay)
   run.van.position = position
   run.aim_nozzles()
-  Panel.all.filter(panel => run.fans.any(fan => fan.jets.any(jet => jet.panel == panel)))
+  wetted(run)
 }
 
 test "a bay's own pillars and walls shelter the van" {
@@ -70,6 +76,47 @@ test "a bay's own pillars and walls shelter the van" {
   expect wetted_when_parked(:backward, xy(39.5, 10)).has(:grille)
   expect wetted_when_parked(:burst, xy(47, 17)).is_empty()
   expect wetted_when_parked(:burst, xy(40, 17)).has(:left_cab_door)
+}
+
+// The van stands at (20, 12), pointing east, among just these machines.
+fn parked_among(nozzles: [Nozzle], brushes: [Brush]) -> Run {
+  Run.laid_out(:learner, Layout { start: xy(20, 12), exit: xy(52, 12), nozzles, brushes })
+}
+
+// This is 5 m from the parked van's left side, and can wet all of it.
+const on_the_left = Nozzle { liquid: :soap, position: xy(19.8, 5.75), aim: 90 }
+
+// In the four bays, no fan reaches another machine.
+test "a brush's bristles and another nozzle's post shelter the van" {
+  expect wetted(parked_among([on_the_left], [])).size == 5
+
+  brush = Brush { center: xy(19.8, 8.5), turning: :clockwise, radius: 1.5 }
+  expect wetted(parked_among([on_the_left], [brush])).is_empty()
+
+  // Its post is at (19.8, 10).
+  neighbor = Nozzle { liquid: :soap, position: xy(20.5, 10), aim: 0, reach: 0.1 }
+  expect wetted(parked_among([on_the_left, neighbor], []))
+    == [:left_wing, :left_cab_door, :left_wheel_arch, :left_tail]
+}
+
+test "the van can't drive through a post, a brush's shaft or a wall, but can through the door" {
+  post = Nozzle { liquid: :water, position: xy(30.7, 12), aim: 0 }
+  brush = Brush { center: xy(30, 12), turning: :clockwise, radius: 0.41 }
+  empty = Layout { start: xy(20, 12), exit: xy(52, 12), nozzles: [], brushes: [] }
+  (layout, furthest) = each(
+    (Layout { ..empty, nozzles: [post] }, 26.7),
+    (Layout { ..empty, brushes: [brush] }, 26.9),
+    (Layout { ..empty, exit: xy(52, 4) }, 48.95),
+    (Layout { ..empty, exit: xy(52, 20) }, 48.95),
+    (empty, 52.0),
+  )
+
+  var run = Run.laid_out(:learner, layout)
+  for _ in 0..600 {
+    if run.impact == 0.0 { run.tick(Controls { pedal: 1 }) }
+  }
+
+  expect run.van.position.x.is_near(furthest, 0.1) and run.is_over() == (furthest == 52.0)
 }
 
 test "the lather under the van is what its tires feel" {
