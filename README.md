@@ -36,22 +36,27 @@ meter, which help raises and harm lowers, and which starts at 0 in each stage.
 
 So from 0, a step takes 0.12 s and harm takes 0.6 s. After harm, a step can take up to 0.24 s, and
 part of a step can put off harm for up to 1.19 s. Nothing helps a clean panel, so its splashes of
-mud add up to 0.6 s, however much water comes between them.
+mud add up to 0.6 s, however much water comes between them. Each nozzle that wets a panel counts
+by itself, so two at once halve these times. A second jet or a second brush adds nothing.
 
 - Proved: a clean panel has had those three treatments in that order since it last turned muddy.
   Only mud or an early rinse sets it back. The meter and the times are as above, and 0.24 s each of
   soap, scrubbing and rinsing, with nothing else, cleans a panel whatever has happened to it.
+- Proved of every tick of a run: each panel gets the treatment of each machine that reaches it, and
+  no other. So it's soaped only in soap, scrubbed only at a brush and cleaned only in water, and
+  only a mud nozzle spoils a clean one.
+- Only tested: which panels a brush touches.
 
 **Spray reaches only the panels that face it with nothing in between.** A nozzle throws thirteen
 jets. Walls, pillars, brushes, other nozzles and the van itself all stop them.
 
-- Proved: a jet wets a panel only if the panel faces it, is in reach, and has no obstacle or other
-  panel before it. It does wet such a panel, unless it lands just on a seam. Washing a panel changes
-  nothing unless a jet wets it or a brush touches it.
-- Only tested: the geometry that those proofs share with the code, which says which way a panel
-  faces and how far a jet goes before it meets something. It's compared with walking along each jet
-  in generated scenes. That a run passes in its bay's obstacles, and each machine's own treatment,
-  is only tested too.
+- Proved of every tick of a run, with the van where it then is and all that stands in its bay: a jet
+  wets a panel only if the panel faces it, is in reach, and has no obstacle or other panel before
+  it. It does wet such a panel, unless it lands just on a seam. Each jet ends at the first thing
+  that it meets.
+- Only tested: the geometry that those proofs share with the code, which says where the panels, the
+  posts and the hall's own walls are, how a fan spreads, which way a panel faces and how far a jet
+  goes before it meets something. It's compared with walking along each jet in generated scenes.
 
 **The inspection counts exactly the panels still shown as dirty or soapy.**
 

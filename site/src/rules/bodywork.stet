@@ -6,14 +6,24 @@ pub type Bodywork { coats: [Coat; panel_count] }
 
 pub fn Bodywork.new() -> Bodywork {
   claim every panel: Panel { result.stage(panel) == :muddy }
+  claim every panel: Panel { identical(result.coat(panel), Coat()) }
 
   Bodywork { coats: [Coat(); panel_count] }
 }
 
-pub fn Bodywork.stage(self, panel: Panel) -> Stage { @coats[Int(panel)].stage }
+pub spec fn Bodywork.coat(self, panel: Panel) -> Coat { @coats[Int(panel)] }
+
+pub fn Bodywork.stage(self, panel: Panel) -> Stage {
+  claim result == @coat(panel).stage
+
+  @coats[Int(panel)].stage
+}
 
 pub fn Bodywork.treat(edit self, panel: Panel, treatment: Treatment) {
-  claim every other: Panel { other == panel or @stage(other) == (old self).stage(other) }
+  claim identical(@coat(panel), (old self).coat(panel).after(treatment))
+  claim every other: Panel {
+    other == panel or identical(@coat(other), (old self).coat(other))
+  }
 
   @coats[Int(panel)].treat(treatment)
 }

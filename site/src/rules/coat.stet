@@ -109,6 +109,23 @@ pub spec fn Coat.after(self, treatment: Treatment) -> Coat {
   coat
 }
 
+pub spec fn Coat.after_all(self, treatments: [Treatment]) -> Coat {
+  // It reaches a stage only by that stage's own treatment, and only mud spoils a clean one.
+  claim if result.stage != @stage {
+    match result.stage {
+      :soaped => treatments.has(:soap)
+      :scrubbed => treatments.has(:scrub)
+      :clean => treatments.has(:rinse)
+      :muddy => treatments.has(:mud) or treatments.has(:rinse)
+    }
+  }
+
+  claim if @stage == :clean and result.stage != :clean { treatments.has(:mud) }
+
+  last = treatments.last() else return self
+  @after_all(treatments[..treatments.size - 1]).after(last)
+}
+
 // The coat after some ticks of one treatment, and nothing else.
 spec fn Coat.soaked(self, treatment: Treatment, ticks: Int) -> Coat {
   if ticks <= 0 { self } else { @soaked(treatment, ticks - 1).after(treatment) }

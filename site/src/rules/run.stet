@@ -1,6 +1,7 @@
 // One trip through a bay, from the start to the exit.
 import ./bays { Bay, Layout }
 import ./bodywork { Bodywork }
+import ./coat { Coat, Treatment }
 import ./contact { Brush, bounce_off, shaft_radius }
 import ./floor { Floor }
 import ./panels { Panel }
@@ -54,10 +55,43 @@ spec fn Run.is_aimed(self) -> Bool {
   }
 }
 
+spec fn Fan.wets(self, panel: Panel) -> Bool { @jets.any(jet => jet.panel == panel) }
+
+spec fn is_sprayed(panel: Panel, fans: [Fan], liquid: Liquid) -> Bool {
+  any fan in fans { fan.liquid == liquid and fan.wets(panel) }
+}
+
+spec fn is_brushed(panel: Panel, pose: Pose, brushes: [Brush]) -> Bool {
+  any brush in brushes { brush.touches(panel.edge(pose)) }
+}
+
+// This is apart from Liquid's own column, so that a slip there is caught.
+spec fn work_of(liquid: Liquid) -> Treatment {
+  match liquid {
+    :soap => :soap
+    :water => :rinse
+    :mud => :mud
+  }
+}
+
+spec fn sprays_on(panel: Panel, fans: [Fan]) -> [Treatment] {
+  fans.filter(fan => fan.wets(panel)).map(fan => work_of(fan.liquid))
+}
+
+// One dose from each nozzle that wets the panel, and then a scrub if any brush touches it.
+spec fn doses_for(panel: Panel, pose: Pose, fans: [Fan], brushes: [Brush]) -> [Treatment] {
+  claim result.has(:soap) == is_sprayed(panel, fans, :soap)
+  claim result.has(:scrub) == is_brushed(panel, pose, brushes)
+  claim result.has(:rinse) == is_sprayed(panel, fans, :water)
+  claim result.has(:mud) == is_sprayed(panel, fans, :mud)
+
+  sprays_on(panel, fans) + if is_brushed(panel, pose, brushes) { [Treatment.scrub] } else { [] }
+}
+
 pub fn Run.new(bay: Bay) -> Run {
   claim result.bay == bay and identical(result.layout, bay.layout())
   claim result.ticks == 0 and result.is_aimed()
-  claim every panel: Panel { result.body.stage(panel) == :muddy }
+  claim every panel: Panel { identical(result.body.coat(panel), Coat()) }
 
   Run.laid_out(bay, bay.layout())
 }
@@ -100,6 +134,26 @@ pub fn Run.tick(edit self, controls: Controls) {
 
   claim @bay == old @bay and identical(@layout, old @layout)
 
+  // Each panel gets the treatment of every machine that reaches it, and no other.
+  claim if is_running {
+    every panel: Panel {
+      doses = doses_for(panel, @van.pose(), @fans, @layout.brushes)
+      identical(@body.coat(panel), (old @body).coat(panel).after_all(doses))
+    }
+  }
+
+  // A panel never gets to a stage away from that stage's machine, and only mud spoils a clean one.
+  claim every panel: Panel {
+    (was, now) = ((old @body).stage(panel), @body.stage(panel))
+    now == was or match now {
+      :soaped => is_sprayed(panel, @fans, :soap)
+      :scrubbed => is_brushed(panel, @van.pose(), @layout.brushes)
+      :clean => is_sprayed(panel, @fans, :water)
+      :muddy =>
+        is_sprayed(panel, @fans, :mud) or (was != :clean and is_sprayed(panel, @fans, :water))
+    }
+  }
+
   if @is_over() or (@ticks == 0 and controls.pedal == 0) { return }
   @ticks += 1
   @move_van(controls)
@@ -130,7 +184,13 @@ fn Run.aim_nozzles(edit self) {
 fn Run.wash(edit self) {
   pose = @van.pose()
   @changed.clear()
-  for panel in Panel.all {
+  for at, panel in Panel.all {
+    invariant every other: Panel {
+      was = (old @body).coat(other)
+      doses = doses_for(other, pose, @fans, @layout.brushes)
+      identical(@body.coat(other), if Int(other) < at { was.after_all(doses) } else { was })
+    }
+
     before = @body.stage(panel)
     wash_panel(edit @body, panel, pose, @fans, @layout.brushes)
     if @body.stage(panel) != before { @changed.push(panel) }
@@ -138,15 +198,25 @@ fn Run.wash(edit self) {
 }
 
 fn wash_panel(edit body: Bodywork, panel: Panel, pose: Pose, fans: [Fan], brushes: [Brush]) {
+  spec was = (old body).coat(panel)
+  claim identical(body.coat(panel), was.after_all(doses_for(panel, pose, fans, brushes)))
+  claim every other: Panel {
+    other == panel or identical(body.coat(other), (old body).coat(other))
+  }
+
   // Nothing changes unless a jet ends on the panel or a brush touches it.
-  spec is_sprayed = any fan in fans {
+  spec is_wetted = any fan in fans {
     any jet in fan.jets { jet.panel == panel }
   }
 
-  spec is_brushed = any brush in brushes { brush.touches(panel.edge(pose)) }
-  claim is_sprayed or is_brushed or identical(body, old body)
+  claim is_wetted or is_brushed(panel, pose, brushes) or identical(body, old body)
 
-  for fan in fans {
+  for at, fan in fans {
+    invariant identical(body.coat(panel), was.after_all(sprays_on(panel, fans[..at])))
+    invariant every other: Panel {
+      other == panel or identical(body.coat(other), (old body).coat(other))
+    }
+
     if fan.jets.any(jet => jet.panel == panel) { body.treat(panel, fan.liquid.treatment) }
   }
 

@@ -1,3 +1,4 @@
+import ./coat { Stage }
 import ./spray { Nozzle }
 
 fn straight_on(bay: Bay, until_x: F64) -> Run {
@@ -97,6 +98,72 @@ test "a brush's bristles and another nozzle's post shelter the van" {
   neighbor = Nozzle { liquid: :soap, position: xy(20.5, 10), aim: 0, reach: 0.1 }
   expect wetted(parked_among([on_the_left, neighbor], []))
     == [:left_wing, :left_cab_door, :left_wheel_arch, :left_tail]
+}
+
+// Gives every panel the treatments that take it to a stage.
+fn bring_to(edit run: Run, stage: Stage) {
+  for treatment in [Treatment.soap, :scrub, :rinse][..Int(stage)] {
+    for panel in Panel.all {
+      for _ in 0..12 { run.body.treat(panel, treatment) }
+    }
+  }
+}
+
+// The clock is started by hand, so that the van needn't move.
+fn stand(edit run: Run, ticks: Int) {
+  run.ticks += 1
+  for _ in 0..ticks { run.tick(Controls {}) }
+}
+
+fn left_side_after_a_second(liquid: Liquid, stage: Stage) -> Stage {
+  // The first nozzle reaches nothing, and mustn't lend its liquid to the second.
+  idle = Nozzle { liquid: if liquid == :soap { :mud } else { :soap }, position: xy(5, 5), aim: 0 }
+  var run = parked_among([idle, Nozzle { ..on_the_left, liquid }], [])
+  bring_to(edit run, stage)
+  stand(edit run, 100)
+  left = run.body.stage(:left_cab_door)
+  expect Panel.all.all(
+    panel => run.body.stage(panel) == if panel.side == :left { left } else { stage }
+  )
+  left
+}
+
+test left_side_after_a_second {
+  :soap, :muddy     => :soaped
+  :soap, :soaped    => :soaped
+  :soap, :scrubbed  => :scrubbed
+  :soap, :clean     => :clean
+  :water, :muddy    => :muddy
+  :water, :soaped   => :muddy
+  :water, :scrubbed => :clean
+  :water, :clean    => :clean
+  :mud, :muddy      => :muddy
+  :mud, :soaped     => :muddy
+  :mud, :scrubbed   => :muddy
+  :mud, :clean      => :muddy
+}
+
+test "each nozzle gives a panel one dose a tick, however many of its jets land there" {
+  (nozzles, ticks) = each((1, 12), (2, 6))
+  var run = parked_among(List.filled(nozzles, on_the_left), [])
+  stand(edit run, ticks - 1)
+  expect run.body.stage(:left_sliding_door) == :muddy and run.changed.is_empty()
+  stand(edit run, 1)
+  expect run.body.stage(:left_sliding_door) == :soaped and run.changed == wetted(run)
+  stand(edit run, 1)
+  expect run.changed.is_empty()
+}
+
+test "both of the leaks in Burst Main muddy a clean van" {
+  (position, panel) =
+    each((xy(45.5, 12), Panel.left_sliding_door), (xy(29, 17), Panel.right_sliding_door))
+  var run = Run(:burst)
+  run.van.position = position
+  bring_to(edit run, :clean)
+  stand(edit run, 59)
+  expect run.body.missed().is_empty()
+  stand(edit run, 1)
+  expect run.body.stage(panel) == :muddy and run.body.missed() == wetted(run)
 }
 
 test "the van can't drive through a post, a brush's shaft or a wall, but can through the door" {
