@@ -64,9 +64,14 @@ jets. Walls, pillars, brushes, other nozzles and the van itself all stop them.
   size. Once the van is out, a tick changes nothing.
 - Only tested: that the strip, the van on the canvas and the photos show those same states.
 
-**Scores.** It's proved that a van gets two stars or more if and only if it's spotless, and that a
-bay's record is never lost to a dirtier run, or to a slower one that's no cleaner. The first star
-(three misses or fewer), the third (spotless within par) and saving are only tested.
+**Scores.** Three misses or fewer earn one star, a spotless van two, and a spotless one within par
+three. A bay's record is its cleanest run, and of those the fastest.
+
+- Proved: the stars are just those. A better run always replaces its bay's record, and no other run
+  does, in that bay or another. Each tick adds one to the clock, from the first touch of the pedal
+  until the van is out.
+- Only tested: that ticks keep pace with real time, and that the page enters and saves each finished
+  run.
 
 The handling, the collisions, the brushes' kick, the lather and the controls are only tested, as is
 the fact that every bay can be washed spotless within its par. The tests run the sound's code, but

@@ -101,7 +101,11 @@ pub fn Coat.treat(edit self, treatment: Treatment) {
   }
 }
 
-pub fn Stage.is_soapy(self) -> Bool { self is :soaped | :scrubbed }
+pub fn Stage.is_soapy(self) -> Bool {
+  claim result == (self != :muddy and self != :clean)
+
+  self is :soaped | :scrubbed
+}
 
 pub spec fn Coat.after(self, treatment: Treatment) -> Coat {
   var coat = self

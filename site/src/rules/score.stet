@@ -14,6 +14,7 @@ pub Score is Json
 pub fn inspect(run: Run) -> Score {
   // The count is exactly the panels that are muddy or soapy.
   claim result.missed == Panel.all.count(panel => run.body.stage(panel) != :clean)
+  claim 0 <= result.missed <= 15
   claim result.missed == run.body.missed().size and result.ticks == run.ticks
 
   Score { missed: panel_count - run.body.clean_count(), ticks: run.ticks }
@@ -23,6 +24,9 @@ pub fn Score.stars(self, bay: Bay) -> Int {
   // No speed makes up for a dirty van.
   claim (result >= 2) == (@missed == 0)
 
+  claim 0 <= result <= 3 and (result >= 1) == (@missed <= 3)
+  claim (result == 3) == (@missed == 0 and @ticks <= bay.par * 100)
+
   if @missed == 0 {
     if @ticks <= bay.par * ticks_a_second { 3 } else { 2 }
   } else {
@@ -31,6 +35,8 @@ pub fn Score.stars(self, bay: Bay) -> Int {
 }
 
 pub fn Score.beats(self, other: Score) -> Bool {
+  claim result == ((@missed, @ticks) < (other.missed, other.ticks))
+
   @missed < other.missed or (@missed == other.missed and @ticks < other.ticks)
 }
 
@@ -49,6 +55,16 @@ pub fn Records.enter(edit self, bay: Bay, score: Score) {
     @best(bay) is some(kept) and (kept.missed, kept.ticks) <= (was.missed, was.ticks)
   }
 
+  // Nor is it touched by a run in another bay.
+  claim every other: Bay { other == bay or @best(other) == (old self).best(other) }
+
   if @best(bay) is some(best) and not score.beats(best) { return }
   @scores[bay.name] = score
+}
+
+// A new best never costs a star.
+pub proof fn a_better_score_keeps_its_stars(better: Score, worse: Score, bay: Bay) {
+  require better.missed >= 0, better.beats(worse)
+
+  claim better.stars(bay) >= worse.stars(bay)
 }

@@ -16,3 +16,8 @@ test "each bay keeps its cleanest run, and of those the fastest" {
   expect records.best(:learner) == Score { missed: 1, ticks: 3000 }
   expect records.best(:lopsided) is none
 }
+
+test "a tie isn't a new best" {
+  expect not Score { missed: 1, ticks: 700 }.beats(Score { missed: 1, ticks: 700 })
+  expect Score { missed: 1, ticks: 699 }.beats(Score { missed: 1, ticks: 700 })
+}
