@@ -1,5 +1,5 @@
 // Steps that the page's tests share.
-import test_tabs { BrowserTab, open_tab, role, wait }
+import test_tabs { BrowserTab, css, open_tab, role, wait }
 import ./rules/bays { Bay }
 import ./rules/demo
 import ./rules/van { Controls }
@@ -13,6 +13,13 @@ pub fn open_game() -> BrowserTab {
 
 pub fn start_driving() -> BrowserTab {
   tab = open_game()
+  tab.click("Drive")
+  tab
+}
+
+pub fn start_driving_in(bay: Bay) -> BrowserTab {
+  tab = open_game()
+  tab.click(css("strong", text: bay.title))
   tab.click("Drive")
   tab
 }
@@ -46,4 +53,12 @@ pub fn drive_spotless(tab: BrowserTab, bay: Bay) {
     if keys.is_empty() { return }
     hold_keys(tab, keys, 300ms)
   }
+}
+
+// These moves, in the demos' letters, leave Learner Lane at a slant. The van's right side is clean,
+// and its left has all four stages. Like the demos, they hold only for today's handling.
+pub const botched_wash = "EqqeqqwqswwwwqeqqewEqqqwqqwwwa"
+
+pub fn drive(tab: BrowserTab, moves: Str) {
+  for move in moves.bytes { hold_keys(tab, keys_for(demo.controls_for(move)), 300ms) }
 }

@@ -16,6 +16,10 @@ table moves(bay: Bay) -> Str {
 
 pub fn controls_at(bay: Bay, tick: Int) -> Controls {
   move = moves(bay).bytes.get(tick / ticks_a_move) else return Controls {}
+  controls_for(move)
+}
+
+pub fn controls_for(move: u8) -> Controls {
   Controls {
     pedal: if "qweQE".has(move) { 1 } else if "zxc".has(move) { -1 } else { 0 },
     steering: if "edcE".has(move) { 1 } else if "qazQ".has(move) { -1 } else { 0 },

@@ -1,5 +1,6 @@
-import test_tabs { css, role, wait }
-import ../driver { clock, drive_spotless, hold_keys, start_driving }
+import test_tabs { BrowserTab, css, in_row, role, wait }
+import ../driver { botched_wash, clock, drive, drive_spotless, hold_keys }
+import ../driver { start_driving, start_driving_in }
 
 with test_tabs
 
@@ -21,6 +22,72 @@ test "the inspection pictures just the panels that the strip shows as unfinished
   expect tab.attribute(css(".photo:first-child .subject"), "transform") == "translate(0 0)"
   expect tab.attribute(css(".photo:first-child .subject .paint"), "fill") == "#ff8fd0"
   expect tab.count(css(".photo:first-child .glint")) == 2
+}
+
+// The outline, the way round and the color of a picture of a panel.
+fn look_of(tab: BrowserTab, art: fn(Str) -> Text) -> List<Text?> {
+  [
+    tab.attribute(art(".paint"), "d"),
+    tab.attribute(art(".panel-art"), "transform"),
+    tab.attribute(art(".paint"), "fill"),
+  ]
+}
+
+// Each photo has the panel that it names in its ring, looking just as it does on the strip.
+fn expect_photos_to_match_the_strip(tab: BrowserTab) {
+  for index, title in tab.texts(css("figcaption b")) {
+    subject = ".photo:nth-child({index + 1}) .subject"
+    expect tab.attribute(css(subject), "transform") == "translate(0 0)"
+    expect look_of(tab, part => css("{subject} {part}"))
+      == look_of(tab, part => in_row("{title}:", css(part)))
+  }
+}
+
+test "a botched wash's report says what's wrong with each spot" {
+  set_time_limit(2m)
+  tab = start_driving()
+  drive(tab, botched_wash)
+  expect tab.texts(css(".strip li")).filter(tile => not tile.ends_with("clean")) == [
+    "Left wing: needs rinse",
+    "Left sliding door: needs scrub",
+    "Left wheel arch: needs soap",
+    "Left tail: needs soap",
+    "Left back door: needs scrub",
+  ]
+  expect tab.texts(css("figcaption")) == [
+    "Left wing soapy, not rinsed",
+    "Left sliding door soapy, not scrubbed",
+    "Left wheel arch still muddy",
+    "Left tail still muddy",
+    "Left back door soapy, not scrubbed",
+  ]
+  expect tab.texts(css(".tally b, .verdict h2, .verdict strong"))
+    == ["10/15", "You missed 5 spots", "8.73 s"]
+  expect_photos_to_match_the_strip(tab)
+
+  // The rest of the side is in the photo too, each panel in its own state.
+  side = List.filled_by(5, i => css(".photo:first-child svg > g:nth-child({i + 1}) .paint"))
+  expect side.map(paint => tab.attribute(paint, "fill") else "")
+    == ["#fff0b3", "#2cc4f5", "#ff8fd0", "#805632", "#805632"]
+}
+
+test "a van that passes every machine by has all fifteen missed, and doesn't go on" {
+  set_time_limit(2m)
+  tab = start_driving_in(:backward)
+  hold_keys(tab, ["up"], 6.5s)
+  titles = [
+    "Right tail", "Right wheel arch", "Right sliding door", "Right cab door", "Right wing",
+    "Right headlight", "Grille", "Left headlight",
+    "Left wing", "Left cab door", "Left sliding door", "Left wheel arch", "Left tail",
+    "Left back door", "Right back door",
+  ]
+  expect tab.texts(css(".strip li")) == titles.map(title => "{title}: needs soap")
+  expect tab.texts(css("figcaption")) == titles.map(title => "{title} still muddy")
+  expect tab.texts(css(".tally b, .verdict h2, .verdict p"))
+    == ["0/15", "You missed 15 spots", "Miss 3 or fewer for a star."]
+  expect tab.is_visible(role(:img, "0 of 3 stars")) and tab.texts(css(".verdict .stars b")) == [""]
+  expect tab.texts(css("dialog button")) == ["All bays", "Wash again"]
+  expect_photos_to_match_the_strip(tab)
 }
 
 test "a spotless wash has no missed spots, and leads on to the next bay" {
