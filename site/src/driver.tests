@@ -1,5 +1,5 @@
 // Steps that the page's tests share.
-import test_tabs { BrowserTab, css, open_tab, role, wait }
+import test_tabs { BrowserTab, TestColor, css, open_tab, role, wait }
 import ./rules/bays { Bay }
 import ./rules/demo
 import ./rules/van { Controls }
@@ -31,6 +31,17 @@ pub fn hold_keys(tab: BrowserTab, keys: [Str], time: Duration) {
 }
 
 pub fn clock(tab: BrowserTab) -> Text { tab.texts(role(:timer)).join("") }
+
+// The canvas shows 57 by 26 meters, centered on (27.5, 12).
+pub fn color_on_floor(tab: BrowserTab, x: F64, y: F64) -> TestColor {
+  box = tab.bounding_box(css("canvas"))
+  scale = min(box.width / 57.0, box.height / 26.0)
+  tab.color_at(
+    css("canvas"),
+    box.width / 2.0 + (x - 27.5) * scale,
+    box.height / 2.0 + (y - 12.0) * scale,
+  )
+}
 
 fn keys_for(controls: Controls) -> List<Str> {
   var keys = List<Str>()

@@ -1,5 +1,5 @@
 import test_tabs { BrowserTab, TestColor, css, wait }
-import ../driver { start_driving }
+import ../driver { color_on_floor, start_driving }
 
 with test_tabs
 
@@ -19,17 +19,6 @@ test "the strip follows a panel past each machine, in words and in color" {
   expect left_cab_door(tab) == ("Left cab door: needs rinse", "#fff0b3")
   wait(1.8s)
   expect left_cab_door(tab) == ("Left cab door: clean", "#2cc4f5")
-}
-
-// The canvas shows 57 by 26 meters, centered on (27.5, 12).
-fn color_on_floor(tab: BrowserTab, x: F64, y: F64) -> TestColor {
-  box = tab.bounding_box(css("canvas"))
-  scale = min(box.width / 57.0, box.height / 26.0)
-  tab.color_at(
-    css("canvas"),
-    box.width / 2.0 + (x - 27.5) * scale,
-    box.height / 2.0 + (y - 12.0) * scale,
-  )
 }
 
 test "the van in the hall has the strip's colors" {
