@@ -64,6 +64,12 @@ jets. Walls, pillars, brushes, other nozzles and the van itself all stop them.
   size. Once the van is out, a tick changes nothing.
 - Only tested: that the strip, the van on the canvas and the photos show those same states.
 
+**Lather loosens the tires.** Soapy panels drip it, and soap pools under its jets. Water and mud
+sluice it away, and a full tile drains by itself in 45 s.
+
+- Proved: a tire never has more grip than on a dry floor, or less than 29% of that.
+- Only tested: where lather comes and goes, that it costs grip, and that it's drawn where it lies.
+
 **Scores.** Three misses or fewer earn one star, a spotless van two, and a spotless one within par
 three. A bay's record is its cleanest run, and of those the fastest.
 
@@ -73,7 +79,7 @@ three. A bay's record is its cleanest run, and of those the fastest.
 - Only tested: that ticks keep pace with real time, and that the page enters and saves each finished
   run.
 
-The handling, the collisions, the brushes' kick, the lather and the controls are only tested, as is
+The handling, the collisions, the brushes' kick and the controls are only tested, as is
 the fact that every bay can be washed spotless within its par. The tests run the sound's code, but
 nobody has listened to it.
 

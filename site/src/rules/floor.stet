@@ -10,6 +10,7 @@ const seconds_to_drain = 45.0
 
 // Each tile has from 0 to 1 of lather. They're in rows, from the top left.
 pub type Floor { pub readonly tiles: List<F64> } where tiles.size == hall_width * hall_depth
+  claim every lather in @tiles { 0.0 <= lather <= 1.0 }
 
 pub fn Floor.new() -> Floor { Floor { tiles: List.filled(hall_width * hall_depth, 0.0) } }
 
@@ -25,16 +26,23 @@ fn tile_at(point: Vector) -> Int? {
 
 // A negative amount washes lather away.
 pub fn Floor.add_lather(edit self, point: Vector, amount: F64) {
+  proved require amount.is_finite()
+
   index = tile_at(point) else return
   @tiles[index] = (@tiles[index] + amount).clamp(0.0, 1.0)
 }
 
 pub fn Floor.drain(edit self, seconds: F64) {
+  proved require 0.0 <= seconds <= 1e6
+
   for edit lather in @tiles { lather = max(lather - seconds / seconds_to_drain, 0.0) }
 }
 
 // The ground outside the hall is dry.
 pub fn Floor.grip_at(self, point: Vector) -> F64 {
+  // Lather never adds grip, and never takes so much that the van is stranded.
+  claim 0.29 <= result <= 1.0
+
   index = tile_at(point) else return 1.0
   1.0 - @tiles[index] * (1.0 - grip_on_lather)
 }

@@ -1,4 +1,5 @@
 import ./coat { Stage }
+import ./shapes { Segment }
 import ./spray { Nozzle }
 
 fn straight_on(bay: Bay, until_x: F64) -> Run {
@@ -79,9 +80,11 @@ test "a bay's own pillars and walls shelter the van" {
   expect wetted_when_parked(:burst, xy(40, 17)).has(:left_cab_door)
 }
 
-// The van stands at (20, 12), pointing east, among just these machines.
+// The van starts at (20, 12), pointing east.
+const empty_hall = Layout { start: xy(20, 12), exit: xy(52, 12), nozzles: [], brushes: [] }
+
 fn parked_among(nozzles: [Nozzle], brushes: [Brush]) -> Run {
-  Run.laid_out(:learner, Layout { start: xy(20, 12), exit: xy(52, 12), nozzles, brushes })
+  Run.laid_out(:learner, Layout { ..empty_hall, nozzles, brushes })
 }
 
 // This is 5 m from the parked van's left side, and can wet all of it.
@@ -169,13 +172,12 @@ test "both of the leaks in Burst Main muddy a clean van" {
 test "the van can't drive through a post, a brush's shaft or a wall, but can through the door" {
   post = Nozzle { liquid: :water, position: xy(30.7, 12), aim: 0 }
   brush = Brush { center: xy(30, 12), turning: :clockwise, radius: 0.41 }
-  empty = Layout { start: xy(20, 12), exit: xy(52, 12), nozzles: [], brushes: [] }
   (layout, furthest) = each(
-    (Layout { ..empty, nozzles: [post] }, 26.7),
-    (Layout { ..empty, brushes: [brush] }, 26.9),
-    (Layout { ..empty, exit: xy(52, 4) }, 48.95),
-    (Layout { ..empty, exit: xy(52, 20) }, 48.95),
-    (empty, 52.0),
+    (Layout { ..empty_hall, nozzles: [post] }, 26.7),
+    (Layout { ..empty_hall, brushes: [brush] }, 26.9),
+    (Layout { ..empty_hall, exit: xy(52, 4) }, 48.95),
+    (Layout { ..empty_hall, exit: xy(52, 20) }, 48.95),
+    (empty_hall, 52.0),
   )
 
   var run = Run.laid_out(:learner, layout)
@@ -195,4 +197,55 @@ test "the lather under the van is what its tires feel" {
   }
 
   expect soapy.van.velocity.x < dry.van.velocity.x * 0.8
+}
+
+fn lather(run: Run) -> F64 { run.floor.tiles.sum() }
+
+test "a van drips while it's soaped or scrubbed, and at no other stage" {
+  stage = each(Stage.all)
+  var run = parked_among([], [])
+  bring_to(edit run, stage)
+  stand(edit run, 1)
+  expect lather(run).is_near(if stage is :soaped | :scrubbed { 15.0 * 0.009 } else { 0.0 }, 1e-9)
+}
+
+test "soap pools under its jets, and not in their shadow" {
+  wall = Solid { spine: Segment { from: xy(0, 8.5), to: xy(40, 8.5) }, radius: 0.35 }
+  nozzle = Nozzle { liquid: :soap, position: xy(10.5, 4), aim: 90 }
+  var run = Run.laid_out(:learner, Layout { ..empty_hall, nozzles: [nozzle], obstacles: [wall] })
+  stand(edit run, 100)
+  expect run.floor.grip_at(xy(10.5, 5.5)) < 0.9 and run.floor.grip_at(xy(10.5, 7.5)) < 1.0
+  expect run.floor.tiles[9 * 52..].all(tile => tile == 0.0)
+}
+
+test "water and mud sluice lather away, and the rest drains by itself" {
+  nozzle = Nozzle { liquid: each(Liquid.water, :mud), position: xy(10.5, 4), aim: 90 }
+  var run = parked_among([nozzle], [])
+  (under_spray, elsewhere) = (xy(10.5, 5.5), xy(40.5, 5.5))
+  for tile in [under_spray, elsewhere] { run.floor.add_lather(tile, 1.0) }
+  stand(edit run, 450)
+  expect run.floor.grip_at(under_spray) == 1.0 and lather(run).is_near(0.9, 1e-9)
+}
+
+test "each axle feels the tile that's under it, whichever way the van points" {
+  var run = parked_among([], [])
+  run.van.heading = 90.0.to_radians()
+  run.van.position = xy(20.5, 12)
+  run.floor.add_lather(xy(20.5, 13.5), 1.0)
+  expect run.grip().front.is_near(0.3, 1e-9) and run.grip().rear == 1.0
+}
+
+test "a brush scrubs the panels that lean on it, and kicks the van off" {
+  var run = parked_among([], [Brush { center: xy(19.8, 14.75), turning: :clockwise }])
+  bring_to(edit run, :soaped)
+  stand(edit run, 12)
+  expect run.changed == [:right_wheel_arch, :right_sliding_door, :right_cab_door]
+  expect run.rubs.size == 1 and run.body.stage(:right_cab_door) == :scrubbed
+
+  run.van.velocity = xy(0, 4)
+  stand(edit run, 30)
+  expect run.van.velocity.y < 0.0
+  run.van.position = xy(20, 5)
+  stand(edit run, 1)
+  expect run.rubs.is_empty()
 }
