@@ -50,7 +50,14 @@ test "a pillar and a wall cast a dry shadow in the spray" {
   tab = start_driving_in(:backward)
   wait(200ms)
   expect tint_at(tab, xy(48.7, 7)) == "soap" and tint_at(tab, xy(43, 9.5)) != "dry"
-  expect tint_at(tab, xy(42.5, 7)) == "dry"
+
+  // No drop flies on into the shadow either.
+  for _ in 0..4 {
+    wait(100ms)
+    expect List
+      .filled_by(15, step => 40.5 + F64(step) * 0.2)
+      .all(x => tint_at(tab, xy(x, 7)) == "dry")
+  }
 
   tab.click("Pause")
   tab.click("All bays")

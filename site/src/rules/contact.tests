@@ -1,5 +1,5 @@
 import ./van { Controls, Grip }
-import ./vector { xy }
+import ./vector { toward, xy }
 
 test "a van that hits a wall at full speed bounces back" {
   wall = Solid { spine: Segment { from: xy(5, -20), to: xy(5, 20) }, radius: 0.3 }
@@ -40,4 +40,24 @@ test "a brush kicks the van away, and along the way that it turns" {
   expect kick_from_below(3.3, :clockwise) == xy(0, 0)
   expect kick_from_below(2.0, :clockwise).y < kick_from_below(2.8, :clockwise).y < 0.0
   expect kick_from_below(2.5, :counterclockwise).x < 0.0 < kick_from_below(2.5, :clockwise).x
+}
+
+type Degrees = Int where 0 <= it < 360
+
+test "a brush of any size scrubs just what's in its bristles" (heading: Degrees, bearing: Degrees) {
+  van = Pose { position: xy(0, 0), forward: toward(F64(heading).to_radians()) }
+  center = toward(F64(bearing).to_radians()) * 3.5
+  for radius in [1.0, 2.0, 2.8] {
+    brush = Brush { center, turning: :clockwise, radius }
+    for panel in Panel.all {
+      edge = panel.edge(van)
+      points = List.filled_by(51, step => edge.from + (edge.to - edge.from) * (F64(step) / 50.0))
+      gap = points.map(point => (point - center).length()).min() else panic("there are points")
+      if brush.touches(edge) {
+        expect gap < radius + 0.02 and edge.faces(center)
+      } else {
+        expect gap >= radius or not edge.faces(center)
+      }
+    }
+  }
 }

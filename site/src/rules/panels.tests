@@ -15,3 +15,14 @@ test "when the van points up the screen, each panel faces the way that its name 
   expect panel.title.starts_with("Left") == (edge.middle().x < 10.0)
   expect panel.title.starts_with("Right") == (edge.middle().x > 10.0)
 }
+
+test "each panel's title and picture go with its name, and each side is the other's mirror" {
+  panel = each(Panel.all)
+  expect panel.title.lower_ascii().replace(" ", "_") == panel.name
+  expect panel.name.ends_with(panel.part.name)
+
+  van = Pose { position: xy(0, 0), forward: xy(1, 0) }
+  middle = panel.edge(van).middle()
+  twin = Panel.all.first_where(other => other.edge(van).middle() == xy(middle.x, -middle.y))
+  expect twin?.part == panel.part
+}

@@ -77,3 +77,15 @@ test "walking along a jet meets nothing before its end, and then what the jet sa
     }
   }
 }
+
+test "no jet slips into the van through the seam between two panels" {
+  for degrees in 0..360 {
+    van = Pose { position: xy(20.3, 11.7), forward: toward(F64(degrees).to_radians()) }
+    for panel in Panel.all {
+      seam = van.to_world(panel.corner())
+      direction = (van.position - seam).unit()
+      jet = cast(Ray { origin: seam - direction * 3.0, direction }, 20.0, van, [])
+      expect jet.length.is_near(3.0, 1e-6) and jet.panel is not none
+    }
+  }
+}
