@@ -2,7 +2,9 @@
 import test_tabs { BrowserTab, TestColor, css, open_tab, role, wait }
 import ./rules/bays { Bay }
 import ./rules/demo
-import ./rules/van { Controls }
+import ./rules/run { Run }
+import ./rules/van { Controls, Van }
+import ./rules/vector { xy }
 
 pub fn open_game() -> BrowserTab {
   tab = open_tab("/")
@@ -43,6 +45,39 @@ pub fn color_on_floor(tab: BrowserTab, x: F64, y: F64) -> TestColor {
   )
 }
 
+// A bare spot of each panel's paint, in meters ahead and to the right of the van's middle.
+const spots = [
+  ("Right tail", -1.87, 0.87), ("Left tail", -1.87, -0.87),
+  ("Right wheel arch", -1.02, 0.87), ("Left wheel arch", -1.02, -0.87),
+  ("Right sliding door", -0.17, 0.87), ("Left sliding door", -0.17, -0.87),
+  ("Right cab door", 0.68, 0.87), ("Left cab door", 0.68, -0.87),
+  ("Right wing", 1.53, 0.87), ("Left wing", 1.53, -0.87),
+  ("Right headlight", 2.15, 0.62), ("Left headlight", 2.15, -0.62),
+  ("Right back door", -2.3, 0.43), ("Left back door", -2.3, -0.43),
+  ("Grille", 2.3, 0.0),
+]
+
+fn words_for(color: TestColor) -> Text {
+  match (color.r, color.g, color.b) {
+    (0x80, 0x56, 0x32) => "needs soap"
+    (0xff, 0x8f, 0xd0) => "needs scrub"
+    (0xff, 0xf0, 0xb3) => "needs rinse"
+    (0x2c, 0xc4, 0xf5) => "clean"
+    else => "not paint: {color}"
+  }
+}
+
+// What the canvas shows on each panel of a van that stands so, in the strip's words, and sorted.
+pub fn panels_on_canvas(tab: BrowserTab, van: Van) -> List<Text> {
+  (sine, cosine) = (van.heading.sin(), van.heading.cos())
+  seen = spots.map(((title, ahead, right)) => {
+    point = van.position + xy(ahead * cosine - right * sine, ahead * sine + right * cosine)
+    "{title}: {words_for(color_on_floor(tab, point.x, point.y))}"
+  })
+
+  seen.sorted()
+}
+
 fn keys_for(controls: Controls) -> List<Str> {
   var keys = List<Str>()
   if controls.pedal != 0 {
@@ -72,4 +107,14 @@ pub const botched_wash = "EqqeqqwqswwwwqeqqewEqqqwqqwwwa"
 
 pub fn drive(tab: BrowserTab, moves: Str) {
   for move in moves.bytes { hold_keys(tab, keys_for(demo.controls_for(move)), 300ms) }
+}
+
+// Where the same moves lead by the rules alone, with no page.
+pub fn replay(bay: Bay, moves: Str) -> Run {
+  var run = Run(bay)
+  for move in moves.bytes {
+    for _ in 0..demo.ticks_a_move { run.tick(demo.controls_for(move)) }
+  }
+
+  run
 }

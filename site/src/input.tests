@@ -1,0 +1,52 @@
+import test_tabs { BrowserTab, css, open_blank_tab, wait }
+import ./driver { hold_keys, panels_on_canvas, replay, start_driving_in }
+
+with test_tabs
+
+// Ahead, left, a drift to the right and then back, all on the dry floor of Back to Front.
+const maneuver = "wwwqqEExxx"
+
+fn expect_the_maneuver(tab: BrowserTab) {
+  expect panels_on_canvas(tab, replay(:backward, maneuver).van)
+    == tab.texts(css(".strip li")).sorted()
+}
+
+test "the arrows and W, A, S and D each drive the van as README.md says" {
+  (up, left, down, right) = each(("up", "left", "down", "right"), ("w", "a", "s", "d"))
+  tab = start_driving_in(:backward)
+  hold_keys(tab, [up], 900ms)
+  hold_keys(tab, [up, left], 600ms)
+  hold_keys(tab, [up, right, "space"], 600ms)
+  hold_keys(tab, [down], 900ms)
+  expect_the_maneuver(tab)
+}
+
+fn hold_buttons(tab: BrowserTab, names: [Str], time: Duration) {
+  for index, name in names { tab.finger_down(name, 20, 20, finger: index + 1) }
+  wait(time)
+  for index in 0..names.size { tab.finger_up(finger: index + 1) }
+}
+
+test "the touch buttons drive it the same way" {
+  tab = open_blank_tab()
+  tab.add_touch_screen()
+  tab.visit("/")
+  tab.set_frame_rate(10)
+  wait(300ms)
+  tab.tap(css("strong", text: "Back to Front"))
+  tab.tap("Drive")
+  hold_buttons(tab, ["Throttle"], 900ms)
+  hold_buttons(tab, ["Throttle", "Steer left"], 600ms)
+  hold_buttons(tab, ["Drift", "Steer right"], 600ms)
+  hold_buttons(tab, ["Brake or reverse"], 900ms)
+  expect_the_maneuver(tab)
+}
+
+test "a control stays held until the last of its keys is let go" {
+  tab = start_driving_in(:backward)
+  tab.key_down("w")
+  hold_keys(tab, ["up"], 300ms)
+  wait(900ms)
+  expect panels_on_canvas(tab, replay(:backward, "wwww").van)
+    == tab.texts(css(".strip li")).sorted()
+}
