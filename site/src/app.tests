@@ -15,6 +15,17 @@ test "the chosen bay starts afresh, and its clock waits for the pedal" {
   expect clock(tab) == "1.00 s"
 }
 
+test "the clock keeps pace at any frame rate, but doesn't catch up after a stall" {
+  // A wait ends with a frame of its own, so the slowest rate has three, each worth 0.125 s at most.
+  (rate, shown) = each((8, "1.00 s"), (40, "1.00 s"), (2, "0.38 s"))
+  tab = open_game()
+  tab.set_frame_rate(rate)
+  wait(1s)
+  tab.click("Drive")
+  hold_keys(tab, ["up"], 1s)
+  expect clock(tab) == shown
+}
+
 test "P pauses and resumes, and R starts again" {
   tab = start_driving()
   hold_keys(tab, ["up"], 1s)

@@ -79,6 +79,9 @@ fn tick_player() {
 }
 
 fn finish() {
+  // A van is inspected and recorded only once it's out.
+  proved require @run.is_over()
+
   (bay, verdict) = (@run.bay, inspect(@run))
   @phase = :finished
   sound.hush()

@@ -1,5 +1,5 @@
-import test_tabs { css, role }
-import ../driver { drive_spotless, hold_keys, start_driving }
+import test_tabs { css, role, wait }
+import ../driver { drive_spotless, hold_keys, start_driving, start_driving_in }
 
 with test_tabs
 
@@ -28,4 +28,17 @@ test "a run is still inspected when the records can't be read or saved" {
   tab.set_storage_full(true)
   hold_keys(tab, ["up"], 7s)
   expect tab.is_visible("You missed 3 spots")
+}
+
+test "two tabs that finish at about the same time keep each other's records" {
+  set_time_limit(2m)
+  tabs = [start_driving_in(:learner), start_driving_in(:backward)]
+  for tab in tabs { tab.key_down("up") }
+  wait(6.5s)
+  for tab in tabs {
+    expect tab.is_visible("Wash again") and not tab.is_visible("New best")
+    tab.click("All bays")
+    expect tab.texts(css(".bays small"))
+      == ["3 missed in 6.34 s", "Par 30 s", "15 missed in 6.17 s", "Par 40 s"]
+  }
 }

@@ -11,6 +11,7 @@ fn left_cab_door(tab: BrowserTab) -> (Text, Text?) {
 test "the strip follows a panel past each machine, in words and in color" {
   tab = start_driving()
   expect tab.count(css(".strip li"), showing: "needs soap") == 15
+  expect tab.texts(css(".strip h2")) == ["Right side", "Front", "Left side", "Back"]
   expect left_cab_door(tab) == ("Left cab door: needs soap", "#805632")
   tab.key_down("up")
   wait(2.5s)
