@@ -1,5 +1,5 @@
-import test_tabs { BrowserTab, TestColor, css, wait }
-import ../driver { color_on_floor, start_driving }
+import test_tabs { BrowserTab, TestColor, css, in_row, wait }
+import ../driver { botched_wash, color_on_floor, drive, start_driving }
 
 with test_tabs
 
@@ -20,6 +20,34 @@ test "the strip follows a panel past each machine, in words and in color" {
   expect left_cab_door(tab) == ("Left cab door: needs rinse", "#fff0b3")
   wait(1.8s)
   expect left_cab_door(tab) == ("Left cab door: clean", "#2cc4f5")
+}
+
+table color_and_texture(words: Str) -> (Str, Str) {
+  "needs soap"  => ("#805632", ".blob-muddy")
+  "needs scrub" => ("#ff8fd0", ".blob-soaped")
+  "needs rinse" => ("#fff0b3", ".blob-scrubbed")
+  else          => ("#2cc4f5", ".glint")
+}
+
+fn expect_tiles_to_look_as_they_say(tab: BrowserTab) {
+  tiles = tab.texts(css(".strip li"))
+  expect tiles.size == 15
+  for tile in tiles {
+    (title, words) = tile.cut_text(": ")
+    (color, texture) = color_and_texture(words else "")
+    expect tab.attribute(in_row("{title}:", css(".paint")), "fill") == color
+    textures = [".blob-muddy", ".blob-soaped", ".blob-scrubbed", ".glint"]
+    expect textures.filter(other => tab.count(in_row("{title}:", css(other))) > 0) == [texture]
+  }
+}
+
+test "every tile has the color and the texture that go with its words" {
+  set_time_limit(2m)
+  tab = start_driving()
+  expect_tiles_to_look_as_they_say(tab)
+  drive(tab, botched_wash)
+  expect ["soap", "scrub", "rinse", "clean"].all(word => tab.has_text(css(".strip"), word))
+  expect_tiles_to_look_as_they_say(tab)
 }
 
 test "the van in the hall has the strip's colors" {
