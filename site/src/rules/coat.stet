@@ -185,8 +185,11 @@ pub proof fn a_proper_wash_cleans(coat: Coat, soap: Int, scrub: Int, rinse: Int)
 
   claim coat.soaked(:soap, soap).soaked(:scrub, scrub).soaked(:rinse, rinse).stage == :clean
 
+  // After the soap, it's at least soaped.
   soak(coat, :soap, soap)
+  // After the brush, it's at least scrubbed, so water can't harm it.
   soak(coat.soaked(:soap, soap), :scrub, scrub)
+  // The water finishes it.
   soak(coat.soaked(:soap, soap).soaked(:scrub, scrub), :rinse, rinse)
 }
 
@@ -199,6 +202,7 @@ proof fn soak(coat: Coat, treatment: Treatment, ticks: Int) {
   if is_needed(coat.stage, treatment) {
     time_for_a_step(coat, treatment, ticks)
   } else {
+    // It isn't harmful either.
     the_rest_does_nothing(coat, treatment, ticks)
   }
 }

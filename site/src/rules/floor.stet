@@ -43,6 +43,9 @@ pub fn Floor.grip_at(self, point: Vector) -> F64 {
   // Lather never adds grip, and never takes so much that the van is stranded.
   claim 0.29 <= result <= 1.0
 
+  spec lather = if tile_at(point) is some(tile) { @tiles[tile] } else { 0.0 }
+  claim (result - (1.0 - 0.7 * lather)).abs() <= 1e-9
+
   index = tile_at(point) else return 1.0
   1.0 - @tiles[index] * (1.0 - grip_on_lather)
 }
