@@ -37,7 +37,8 @@ meter, which help raises and harm lowers, and which starts at 0 in each stage.
 So from 0, a step takes 0.12 s and harm takes 0.6 s. After harm, a step can take up to 0.24 s, and
 part of a step can put off harm for up to 1.19 s. Nothing helps a clean panel, so its splashes of
 mud add up to 0.6 s, however much water comes between them. Each nozzle that wets a panel counts
-by itself, so two at once halve these times. A second jet or a second brush adds nothing.
+by itself, so two at once work twice as fast. More jets from one nozzle, or a second brush, add
+nothing.
 
 - Proved: a clean panel has had those three treatments in that order since it last turned muddy.
   Only mud or an early rinse sets it back. The meter and the times are as above, and 0.24 s each of
@@ -45,7 +46,8 @@ by itself, so two at once halve these times. A second jet or a second brush adds
 - Proved of every tick of a run: each panel gets the treatment of each machine that reaches it, and
   no other. So it's soaped only in soap, scrubbed only at a brush and cleaned only in water, and
   only a mud nozzle spoils a clean one.
-- Only tested: which panels a brush touches.
+- Only tested: which panels a brush touches, and that the canvas shows each machine where it
+  stands and each nozzle's spray in its own liquid's color.
 
 **Spray reaches only the panels that face it with nothing in between.** A nozzle throws thirteen
 jets. Walls, pillars, brushes, other nozzles and the van itself all stop them.
@@ -57,31 +59,41 @@ jets. Walls, pillars, brushes, other nozzles and the van itself all stop them.
 - Only tested: the geometry that those proofs share with the code, which says where the panels, the
   posts and the hall's own walls are, how a fan spreads, which way a panel faces and how far a jet
   goes before it meets something. It's compared with walking along each jet in generated scenes.
+  That the spray is drawn no further than its jets go is only tested too.
 
 **The inspection counts exactly the panels still shown as dirty or soapy.**
 
 - Proved: its list has each muddy or soapy panel once and no other, and its count is that list's
   size. Once the van is out, a tick changes nothing.
-- Only tested: that the strip, the van on the canvas and the photos show those same states.
+- Only tested: where the exit is, and that the strip, the van on the canvas and the photos show
+  those same states. They're read back after a wash that leaves the van at a slant with all four
+  stages on it. The strip and the photos are also read with all fifteen missed.
 
 **Lather loosens the tires.** Soapy panels drip it, and soap pools under its jets. Water and mud
 sluice it away, and a full tile drains by itself in 45 s.
 
-- Proved: a tire never has more grip than on a dry floor, or less than 29% of that.
-- Only tested: where lather comes and goes, that it costs grip, and that it's drawn where it lies.
+- Proved: a tile's grip falls in step with its lather, from a dry floor's to three tenths of that.
+- Only tested: where lather comes and goes, which tile each axle is on, what less grip does to the
+  handling, and that lather is drawn where it lies.
 
 **Scores.** Three misses or fewer earn one star, a spotless van two, and a spotless one within par
 three. A bay's record is its cleanest run, and of those the fastest.
 
 - Proved: the stars are just those. A better run always replaces its bay's record, and no other run
   does, in that bay or another. Each tick adds one to the clock, from the first touch of the pedal
-  until the van is out.
-- Only tested: that ticks keep pace with real time, and that the page enters and saves each finished
-  run.
+  until the van is out, and the page doesn't finish a run before then.
+- Only tested: that ticks keep pace with real time, that the page enters and saves each finished run
+  and no demo, and that two tabs keep each other's records.
 
-The handling, the collisions, the brushes' kick and the controls are only tested, as is
-the fact that every bay can be washed spotless within its par. The tests run the sound's code, but
-nobody has listened to it.
+The handling, the collisions, the brushes' kick and the controls are only tested, as is the fact
+that every bay can be washed spotless within its par. The tests run the sound's code, but nobody has
+listened to it. No test looks at how tire marks, flying suds, wheels or the duck are drawn.
+
+None of these rules is left to a check at run time. A few indexes and sums are, and would panic if
+they failed. `stet check -v` lists them.
+
+**An open question.** Should water take splashes of mud off a clean panel? Today it doesn't, and
+nothing shows the meter, so a panel that has had 0.59 s of mud looks spotless until the next drop.
 
 ## The code
 
@@ -89,7 +101,8 @@ In site/src, rules/ is the whole simulation and has no vars or views. paint/ dra
 views/ is the rest of the page. game.stet, input.stet and sound.stet hold the state.
 
 The demos in rules/demo.stet are key presses that a search found, and the search isn't kept here. A
-change to the handling or a layout needs new ones, and their test will say so.
+change to the handling or a layout needs new ones, and their test will say so. The same goes for
+`botched_wash` in driver.tests.
 
 The page uses Stet's look, icons and widgets/dialog. It leaves out widgets/shortcuts, which reports
 presses, since driving needs to know which keys are held and when they're let go.
