@@ -187,8 +187,10 @@ pub proof fn a_proper_wash_cleans(coat: Coat, soap: Int, scrub: Int, rinse: Int)
 
   // After the soap, it's at least soaped.
   soak(coat, :soap, soap)
+
   // After the brush, it's at least scrubbed, so water can't harm it.
   soak(coat.soaked(:soap, soap), :scrub, scrub)
+
   // The water finishes it.
   soak(coat.soaked(:soap, soap).soaked(:scrub, scrub), :rinse, rinse)
 }
