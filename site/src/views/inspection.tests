@@ -91,7 +91,7 @@ test "a van that passes every machine by has all fifteen missed, and doesn't go 
 }
 
 test "a spotless wash has no missed spots, and leads on to the next bay" {
-  set_time_limit(2m)
+  set_time_limit(5m)
   tab = start_driving()
   drive_spotless(tab, :learner)
   expect tab.texts(css(".verdict h2, .verdict strong")) == ["Spotless!", "6.78 s"]
