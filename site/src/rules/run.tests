@@ -1,4 +1,5 @@
 import ./coat { Stage }
+import ./demo
 import ./shapes { Segment }
 import ./spray { Nozzle }
 
@@ -60,6 +61,23 @@ test "however it's driven, the van stays out of the walls" (bay: Bay, moves: [Co
     if run.is_over() { return }
     expect run.van.position.x > 0.0 and 0.0 < run.van.position.y < 24.0
   }
+}
+
+fn is_within(van: Van, point: Vector) -> Bool {
+  not Panel.all.any(panel => panel.edge(van.pose()).faces(point))
+}
+
+test "a pirouette between the pillar and the soap doesn't leave the van stuck on the pillar" {
+  var run = Run(:backward)
+  for move in "wwwwwwwwwwwwwwwqqwwwwwwEEEEEEEEEE".bytes {
+    for _ in 0..demo.ticks_a_move { run.tick(demo.controls_for(move)) }
+  }
+
+  expect (run.van.position - xy(49.3, 7)).length() < 2.0
+  expect not is_within(run.van, xy(47.5, 7))
+
+  for _ in 0..300 { run.tick(Controls { pedal: -1 }) }
+  expect (run.van.position - xy(47.5, 7)).length() > 4.0
 }
 
 fn wetted(run: Run) -> List<Panel> {
