@@ -8,6 +8,9 @@ import ./vector { Pose, Vector }
 const van_radius = 3.0
 const bounciness = 0.3
 
+// A van that's squeezed between two solids may sink this far into one, which is too little to see.
+const most_overlap = 0.05
+
 pub const shaft_radius = 0.4
 const bristle_stiffness = 22.0
 const bristle_friction = 0.7
@@ -28,6 +31,11 @@ fn deepest_point(van: Pose, solid: Solid) -> Vector {
   var points = Panel.all.map(panel => van.to_world(panel.corner()))
   points.extend([nearest_on_body(van, solid.spine.from), nearest_on_body(van, solid.spine.to)])
   points.min_by(point => solid.distance_to(point)) else panic("the van has corners")
+}
+
+pub fn is_clear_of(van: Pose, solid: Solid) -> Bool {
+  solid.distance_to(van.position) > van_radius
+    or solid.distance_to(deepest_point(van, solid)) >= -most_overlap
 }
 
 // Moves the van out of a solid, and returns the speed at which it hit.

@@ -2,7 +2,7 @@
 import ./bays { Bay, Layout }
 import ./bodywork { Bodywork }
 import ./coat { Coat, Treatment }
-import ./contact { Brush, bounce_off, shaft_radius }
+import ./contact { Brush, bounce_off, is_clear_of, shaft_radius }
 import ./floor { Floor }
 import ./panels { Panel }
 import ./shapes { Solid, pillar }
@@ -112,6 +112,11 @@ fn Run.laid_out(bay: Bay, take layout: Layout) -> Run {
 
 pub fn Run.is_over(self) -> Bool { @van.position.x > @layout.exit.x }
 
+fn Run.is_van_clear(self) -> Bool {
+  pose = @van.pose()
+  @stops_van.all(solid => is_clear_of(pose, solid))
+}
+
 pub fn Run.grip(self) -> Grip {
   pose = @van.pose()
   Grip {
@@ -133,6 +138,9 @@ pub fn Run.tick(edit self, controls: Controls) {
   }
 
   claim @bay == old @bay and identical(@layout, old @layout)
+
+  // No driving forces the van into a wall, a pillar, a nozzle's post or a brush's shaft.
+  claim if (old self).is_van_clear() { @is_van_clear() }
 
   // Each panel gets the treatment of every machine that reaches it, and no other.
   claim if is_running {

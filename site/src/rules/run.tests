@@ -14,6 +14,7 @@ fn straight_on(bay: Bay, until_x: F64) -> Run {
 
 test "the clock waits for the pedal, and nothing touches the van at the start" {
   var run = Run(each(Bay.all))
+  expect run.is_van_clear()
   run.tick(Controls { steering: 1, handbrake: true })
   expect run.ticks == 0
   run.tick(Controls { pedal: -1 })
@@ -103,6 +104,51 @@ const empty_hall = Layout { start: xy(20, 12), exit: xy(52, 12), nozzles: [], br
 
 fn parked_among(nozzles: [Nozzle], brushes: [Brush]) -> Run {
   Run.laid_out(:learner, Layout { ..empty_hall, nozzles, brushes })
+}
+
+type Percent = Int where 0 <= it <= 100
+
+// It stands `along` the parked van's side, with up to half a meter to spare. It's a pillar, or the
+// end of a wall that leads away from the van, or a wall that runs beside it.
+type Shape = round | end_on | side_on
+data Neighbor { shape: Shape, along: Percent, gap: Percent, girth: Percent }
+
+fn Neighbor.solid(self, side: F64) -> Solid {
+  radius = 0.35 + F64(@girth) / 200.0
+  near = xy(17.5 + F64(@along) / 20.0, 12.0 + side * (1.25 + radius + F64(@gap) / 200.0))
+  spine = match @shape {
+    :round => Segment { from: near, to: near }
+    :end_on => Segment { from: near, to: near + xy(0, side * 6.0) }
+    :side_on => Segment { from: near - xy(8, 0), to: near + xy(8, 0) }
+  }
+
+  Solid { spine, radius }
+}
+
+// This walks round the van, and shares none of contact.stet's geometry.
+fn expect_no_overlap(van: Van, solid: Solid) {
+  expect not is_within(van, solid.spine.nearest_to(van.position))
+  for panel in Panel.all {
+    Segment { from, to } = panel.edge(van.pose())
+    for step in 0..8 {
+      expect solid.distance_to(from + (to - from) * (F64(step) / 8.0)) > -0.051
+    }
+  }
+}
+
+test "a tight spot holds the van, however it twists" (sides: [Neighbor; 2], moves: [Controls; 2]) {
+  set_time_limit(2m)
+  obstacles = [sides[0].solid(-1.0), sides[1].solid(1.0)]
+  for steering in [-1, 1] {
+    var run = Run.laid_out(:learner, Layout { ..empty_hall, obstacles })
+    for controls in [Controls { pedal: 1, steering, handbrake: true }, moves[0], moves[1]] {
+      for tick in 1..=150 {
+        run.move_van(controls)
+        if tick % 10 != 0 { continue }
+        for solid in obstacles { expect_no_overlap(run.van, solid) }
+      }
+    }
+  }
 }
 
 // This is 5 m from the parked van's left side, and can wet all of it.
