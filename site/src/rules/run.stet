@@ -171,6 +171,7 @@ pub fn Run.tick(edit self, controls: Controls) {
 }
 
 fn Run.move_van(edit self, controls: Controls) {
+  Van { position, heading, .. } = @van
   @van.drive(controls, @grip())
   @rubs.clear()
   for brush in @layout.brushes {
@@ -179,6 +180,9 @@ fn Run.move_van(edit self, controls: Controls) {
 
   @impact = 0.0
   for solid in @stops_van { @impact += bounce_off(edit @van, solid) }
+
+  // In a tight spot, one solid bounces the van into another. It has no room to move, so it stays.
+  if not @is_van_clear() { @van = Van { ..@van, position, heading } }
 }
 
 fn Run.aim_nozzles(edit self) {
