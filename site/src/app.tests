@@ -39,6 +39,18 @@ test "P pauses and resumes, and R starts again" {
   expect clock(tab) == "0.00 s"
 }
 
+test "holding Escape pauses the run, and leaves it paused" {
+  tab = start_driving()
+  hold_keys(tab, ["up"], 500ms)
+  tab.key_down("escape")
+  tab.key_repeat("escape")
+  wait(500ms)
+  expect tab.is_visible("Keep driving") and clock(tab) == "0.50 s"
+  tab.key_up("escape")
+  tab.press("escape")
+  expect not tab.is_visible("Keep driving")
+}
+
 test "leaving the tab pauses the run and lets go of the keys" {
   tab = start_driving()
   tab.key_down("up")
