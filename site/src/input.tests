@@ -1,5 +1,5 @@
 import test_tabs { BrowserTab, css, open_blank_tab, wait }
-import ./driver { hold_keys, panels_on_canvas, replay, start_driving_in }
+import ./driver { hold_keys, panels_on_canvas, replay, start_driving, start_driving_in }
 
 with test_tabs
 
@@ -49,4 +49,57 @@ test "a control stays held until the last of its keys is let go" {
   wait(900ms)
   expect panels_on_canvas(tab, replay(:backward, "wwww").van)
     == tab.texts(css(".strip li")).sorted()
+}
+
+type Screen = menu | road | pause | report
+
+// These mean something to the game, to a button or to a dialog.
+const commands = ["r", "m", "enter", "p", "escape"]
+
+// Goes there from the start of a run, by the mouse. Space is held from the last moment of driving.
+fn go_to(tab: BrowserTab, screen: Screen) {
+  hold_keys(tab, ["up"], if screen == :report { 6.3s } else { 300ms })
+  tab.key_down("space")
+  wait(200ms)
+  if screen is :menu | :pause { tab.click("Pause") }
+  if screen == :menu { tab.click("All bays") }
+  if screen == :road { tab.focus("Pause") }
+  expect tab.is_visible(match screen {
+    :menu => "Drive"
+    :road => "Pause"
+    :pause => "Keep driving"
+    :report => "Wash again"
+  })
+}
+
+test "on every screen, a key that's still held from before does nothing more" {
+  set_time_limit(2m)
+  screen = each(Screen.all)
+  tab = start_driving()
+  for key in commands {
+    tab.key_down(key)
+    if tab.is_visible("Keep driving") { tab.click("Keep driving") }
+  }
+
+  go_to(tab, screen)
+  before = tab.screen()
+  for key in commands[..] + ["space"] {
+    tab.key_repeat(key)
+    tab.key_up(key)
+    expect (key, tab.screen()) == (key, before)
+  }
+}
+
+test "on every screen, the browser's own shortcuts are left to it" {
+  set_time_limit(2m)
+  screen = each(Screen.all)
+  tab = start_driving()
+  go_to(tab, screen)
+  before = tab.screen()
+  for modifier in ["ctrl", "alt", "meta"] {
+    for letter in ["r", "p", "m"] {
+      tab.press("{modifier}+{letter}")
+      expect (modifier, letter, tab.screen()) == (modifier, letter, before)
+    }
+  }
 }
