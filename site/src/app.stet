@@ -25,11 +25,13 @@ fn animate(canvas: HTMLCanvasElement) {
 }
 
 fn press_key(event: KeyEvent) {
-  if game.phase != :driving or event.ctrl or event.meta or event.alt { return }
+  // This comes first, so that a held key presses no button on the menu either.
+  pressed = input.fresh_press(event)
+  if game.phase != :driving or input.is_for_browser(event) { return }
   if input.control_of(event.code) is some(control) {
     input.hold(event.code, control)
-  } else if not event.repeat {
-    match event.key.lower_ascii() {
+  } else if pressed is some(name) {
+    match name {
       "m" => sound.toggle()
       "r" => game.start(game.run.bay)
       "p" | "escape" => game.pause()

@@ -1,4 +1,4 @@
-// Which controls the player is holding.
+// Which controls the player is holding, and which keys they've just pressed.
 import ./rules/van { Axis, Controls }
 
 // `drift` is the throttle and the handbrake at once, since a thumb can hold only one button.
@@ -12,6 +12,19 @@ pub table control_of(code: Str) -> Control? {
   "ArrowRight" or "KeyD" => :right
   "Space"                => :handbrake
   else                   => none
+}
+
+pub fn is_for_browser(event: KeyEvent) -> Bool { event.ctrl or event.meta or event.alt }
+
+// The key's name in lower case, unless it's only repeating or is part of a browser's shortcut.
+// Every keydown handler asks this, since a key can be held from one screen to the next.
+pub fn fresh_press(event: KeyEvent) -> Text? {
+  if is_for_browser(event) { return none }
+  if not event.repeat { return event.key.lower_ascii() }
+
+  // The browser would take these to press the focused button, or to close a dialog.
+  if event.key is "Enter" | " " | "Escape" { event.prevent_default() }
+  none
 }
 
 // Two keys can hold the same control, so each is tracked by itself.

@@ -103,3 +103,13 @@ test "on every screen, the browser's own shortcuts are left to it" {
     }
   }
 }
+
+test "Enter and Space still press a button once, however long they're held" {
+  key = each("enter", "space")
+  tab = start_driving()
+  tab.press_in("Pause", "enter")
+  tab.key_down(key)
+  tab.key_repeat(key)
+  tab.key_up(key)
+  expect not tab.is_visible("Keep driving") and tab.is_focused("Pause")
+}

@@ -2,6 +2,7 @@
 import icons { Icon }
 import widgets/dialog
 import ../game
+import ../input
 import ../rules/bays { Bay }
 import ../rules/panels { panel_count }
 import ../rules/run { clock_text }
@@ -66,9 +67,9 @@ pub view PauseDialog() {
     class="pause"
     aria-label="Paused"
     on.close={game.resume()}
-    on.keydown={match event.key.lower_ascii() {
-      "p" if not event.repeat => game.resume()
-      "r" => game.start(game.run.bay)
+    on.keydown={match input.fresh_press(event) {
+      some("p") => game.resume()
+      some("r") => game.start(game.run.bay)
       else => return
     }}
   >

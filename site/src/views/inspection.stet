@@ -1,6 +1,7 @@
 // The report at the exit, with a photo of each spot that was missed.
 import widgets/dialog
 import ../game
+import ../input
 import ../rules/bays { Bay }
 import ../rules/bodywork { Bodywork }
 import ../rules/coat { Stage }
@@ -35,7 +36,7 @@ pub view Inspection(run: Run) {
     class="inspection"
     aria-label="Exit inspection"
     on.close={game.choose(run.bay)}
-    on.keydown={if event.key.lower_ascii() == "r" { game.start(run.bay) }}
+    on.keydown={if input.fresh_press(event) == "r" { game.start(run.bay) }}
   >
     // The focus starts here and not on a button, which a late tap of the handbrake would press.
     <div class="verdict" tabindex="-1" autofocus>
