@@ -1,4 +1,4 @@
-import test_tabs { BrowserTab, css, open_blank_tab, wait }
+import test_tabs { BoundingBox, BrowserTab, css, open_blank_tab, wait }
 
 with test_tabs
 
@@ -37,4 +37,29 @@ test "a control is let go when its finger slides off and lifts, or is interrupte
   expect tab.texts(css(".held")) == ["Drift"]
   tab.cancel_touch()
   expect tab.count(css(".held")) == 0
+}
+
+// This leaves Learner Lane 0.06 s after the report has come up.
+fn drive_out(tab: BrowserTab) {
+  tab.finger_down("Throttle", 20, 20)
+  wait(6.4s)
+  tab.finger_up()
+}
+
+// A thumb lands on whatever the report has at that place.
+fn tap_on_report(tab: BrowserTab, place: BoundingBox) {
+  report = tab.bounding_box(css("dialog"))
+  (x, y) = (place.x + place.width / 2.0, place.y + place.height / 2.0)
+  tab.finger_down(css("dialog"), x - report.x, y - report.y)
+  tab.finger_up()
+}
+
+test "a late tap for Drift doesn't dismiss the report" {
+  set_time_limit(2m)
+  tab = open_on_phone(800, 370)
+  tab.tap("Drive")
+  drift = tab.bounding_box("Drift")
+  drive_out(tab)
+  tap_on_report(tab, drift)
+  expect tab.is_visible("You missed 3 spots")
 }
