@@ -63,3 +63,24 @@ test "a late tap for Drift doesn't dismiss the report" {
   tap_on_report(tab, drift)
   expect tab.is_visible("You missed 3 spots")
 }
+
+// Which of them is under a thumb depends on the screen, and on how many photos there are.
+test "no button of the report takes a tap in its first half second, but each does after a second" {
+  set_time_limit(2m)
+  (button, title) = each(
+    ("All bays", "Drift Through the Wash"),
+    ("Wash again", "Learner Lane"),
+    ("Next bay", "Lopsided"),
+  )
+  tab = open_on_phone(800, 370)
+  tab.tap("Drive")
+  drive_out(tab)
+  for _ in 0..2 {
+    tap_on_report(tab, tab.bounding_box(button))
+    expect tab.is_visible("You missed 3 spots")
+    wait(470ms)
+  }
+
+  tap_on_report(tab, tab.bounding_box(button))
+  expect tab.count(css("dialog")) == 0 and tab.texts(css("h1")) == [title]
+}
