@@ -173,6 +173,7 @@ dialog.inspection { width: min(46rem, 100vw - 1.5rem); max-width: none }
 @media (pointer: coarse) {
   .briefing p.keys { display: none }
   .thumbs { display: block }
+  .inspection .just-up { pointer-events: none }
   .hall .briefing { inset: 0.25rem 0 auto; padding: 0.5rem 1rem; gap: 0 }
   .touch-pad {
     position: absolute;

@@ -31,6 +31,13 @@ pub view Inspection(run: Run) {
   live verdict = inspect(run)
   live stars = @verdict.stars(run.bay)
   live next_bay = if @stars > 0 { Bay.all.get(Int(run.bay) + 1) } else { none }
+  var is_just_up = true
+
+  // The buttons come up where a thumb may still be driving, so at first they take no taps.
+  task settle {
+    await sleep(700ms)
+    @is_just_up = false
+  }
 
   <dialog.AlertDialog
     class="inspection"
@@ -60,7 +67,7 @@ pub view Inspection(run: Run) {
         for panel in run.body.missed() { <Photo subject={panel} body={run.body}/> }
       </div>
     }
-    <footer>
+    <footer class.just-up={@is_just_up}>
       <button on.click={game.choose(run.bay)}>"All bays"</button>
       <button class.primary={@next_bay is none} on.click={game.start(run.bay)}>"Wash again"</button>
       if @next_bay is some(bay) {

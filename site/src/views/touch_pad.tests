@@ -39,7 +39,7 @@ test "a control is let go when its finger slides off and lifts, or is interrupte
   expect tab.count(css(".held")) == 0
 }
 
-// This leaves Learner Lane 0.06 s after the report has come up.
+// Drives straight through Learner Lane, and lets go just as the report comes up.
 fn drive_out(tab: BrowserTab) {
   tab.finger_down("Throttle", 20, 20)
   wait(6.4s)
@@ -75,12 +75,12 @@ test "no button of the report takes a tap in its first half second, but each doe
   tab = open_on_phone(800, 370)
   tab.tap("Drive")
   drive_out(tab)
-  for _ in 0..2 {
-    tap_on_report(tab, tab.bounding_box(button))
-    expect tab.is_visible("You missed 3 spots")
-    wait(470ms)
-  }
+  wait(490ms)
+  tap_on_report(tab, tab.bounding_box(button))
+  expect tab.is_visible("You missed 3 spots")
 
+  // Any sooner, and Stet would drop it as the second half of a double tap.
+  wait(510ms)
   tap_on_report(tab, tab.bounding_box(button))
   expect tab.count(css("dialog")) == 0 and tab.texts(css("h1")) == [title]
 }
