@@ -14,7 +14,11 @@ There are four bays. The menu plays a spotless run of the chosen one, and the br
 | Pull the handbrake | Space. Hold it with throttle and steering to pirouette |
 | Restart, pause or mute | R, P or M |
 
-A touch screen gets buttons, where Drift is the throttle and the handbrake at once.
+Escape pauses too. Holding it, R, P or M counts as one press, and keys with Ctrl, Alt or Meta are
+left to the browser.
+
+A touch screen gets buttons, where Drift is the throttle and the handbrake at once. There, the
+inspection's buttons ignore taps for their first 0.7 s, since a thumb may still be driving.
 
 It's written in Stet, whose pages are experimental, and it has been tried only in Chromium.
 
@@ -76,6 +80,15 @@ sluice it away, and a full tile drains by itself in 45 s.
 - Only tested: where lather comes and goes, which tile each axle is on, what less grip does to the
   handling, and that lather is drawn where it lies.
 
+**The van stays out of walls, pillars, nozzles' posts and brushes' shafts.** It bounces off them,
+and where it's wedged, it stays put until it's driven out.
+
+- Proved: a tick never takes a van that's clear of them more than 5 cm into one. That's checked on
+  every tick, and a move that fails the check is undone.
+- Only tested: the geometry that measures those 5 cm, which is compared with walking round the van
+  in generated tight spots, and that each bay starts the van clear. That a wedged van can be driven
+  out is tested in just one place, between the pillar and the soap in Back to Front.
+
 **Scores.** Three misses or fewer earn one star, a spotless van two, and a spotless one within par
 three. A bay's record is its cleanest run, and of those the fastest.
 
@@ -85,15 +98,25 @@ three. A bay's record is its cleanest run, and of those the fastest.
 - Only tested: that ticks keep pace with real time, that the page enters and saves each finished run
   and no demo, and that two tabs keep each other's records.
 
-The handling, the collisions, the brushes' kick and the controls are only tested, as is the fact
+The handling, the bounces, the brushes' kick and the controls are only tested, as is the fact
 that every bay can be washed spotless within its par. The tests run the sound's code, but nobody has
 listened to it. No test looks at how tire marks, flying suds, wheels or the duck are drawn.
 
-None of these rules is left to a check at run time. A few indexes and sums are, and would panic if
-they failed. `stet check -v` lists them.
+Apart from the 5 cm, none of these rules is left to a check at run time. A few indexes and sums are,
+and would panic if they failed. `stet check -v` lists them.
 
-**An open question.** Should water take splashes of mud off a clean panel? Today it doesn't, and
-nothing shows the meter, so a panel that has had 0.59 s of mud looks spotless until the next drop.
+## Open questions
+
+- Should water take splashes of mud off a clean panel? Today it doesn't, and nothing shows the
+  meter, so a panel that has had 0.59 s of mud looks spotless until the next drop, and passes.
+- Should a panel that's pressed against a nozzle get wet? Today the nozzle's tip pokes 10 cm into a
+  van that touches its post, and then wets nothing. The tip could stop the van instead.
+- Should every panel that faces a nozzle in its mist get wet? Today only the thirteen jets count. On
+  a parked van, about one such panel in five lies between two jets and stays dry, nearly always at
+  a glancing angle. More jets would narrow the gaps, and may call for new demos.
+- Should R, P and M go by their place on the keyboard, as W, A, S and D do? Today they go by their
+  letter. So a Cyrillic layout has only Escape and the buttons, and on Colemak, R is the brake on
+  the road but restarts from the inspection.
 
 ## The code
 
@@ -102,7 +125,7 @@ views/ is the rest of the page. game.stet, input.stet and sound.stet hold the st
 
 The demos in rules/demo.stet are key presses that a search found, and the search isn't kept here. A
 change to the handling or a layout needs new ones, and their test will say so. The same goes for
-`botched_wash` in driver.tests.
+`botched_wash` in driver.tests, and for the drive to the pillar in run.tests.
 
 The page uses Stet's look, icons and widgets/dialog. It leaves out widgets/shortcuts, which reports
 presses, since driving needs to know which keys are held and when they're let go.
