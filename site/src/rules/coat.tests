@@ -1,11 +1,13 @@
-fn stage_after(spells: [(Treatment, Int)]) -> Stage {
+fn coat_after(spells: [(Treatment, Int)]) -> Coat {
   var coat = Coat()
   for (treatment, ticks) in spells {
     for _ in 0..ticks { coat.treat(treatment) }
   }
 
-  coat.stage
+  coat
 }
+
+fn stage_after(spells: [(Treatment, Int)]) -> Stage { coat_after(spells).stage }
 
 test "each step takes twelve ticks" {
   expect stage_after([(:soap, 11)]) == :muddy
@@ -41,6 +43,20 @@ test "splashes of mud add up on a clean panel, and no machine takes them off" {
   splashed = [(Treatment.soap, 12), (:scrub, 12), (:rinse, 12), (:mud, 59), (between, 500)]
   expect stage_after(splashed) == :clean
   expect stage_after(splashed + [(:mud, 1)]) == :muddy
+}
+
+// The stage and the meter of a freshly clean panel that then gets these.
+fn clean_panel_after(spells: [(Treatment, Int)]) -> (Stage, Int) {
+  coat = coat_after([(Treatment.soap, 12), (:scrub, 12), (:rinse, 12)] + spells)
+  (coat.stage, coat.progress)
+}
+
+test "water takes splashes off a clean panel, but stores nothing up against the next" {
+  expect clean_panel_after([(:mud, 59), (:rinse, 12), (:mud, 59)]) == (:clean, -59)
+  expect clean_panel_after([(:mud, 59), (:rinse, 11)]) == (:clean, -4)
+  expect clean_panel_after([(:mud, 59), (:rinse, 11), (:mud, 55)]) == (:clean, -59)
+  expect clean_panel_after([(:mud, 59), (:rinse, 11), (:mud, 56)]) == (:muddy, 0)
+  expect clean_panel_after([(:rinse, 500), (:mud, 60)]) == (:muddy, 0)
 }
 
 test "the meter starts again at each stage, and mud leaves a muddy panel's alone" {
