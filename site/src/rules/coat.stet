@@ -54,6 +54,8 @@ pub type Coat {
   claim if @stage == :scrubbed { has_soap_then_scrub(@history) }
   // A panel is clean only after soap, scrubbing and rinsing, in that order.
   claim if @stage == :clean { has_soap_then_scrub_then_rinse(@history) }
+  // A clean panel has nothing stored up against mud.
+  claim if @stage == :clean { @progress <= 0 }
 
 pub fn Coat.new() -> Coat {
   claim result.stage == :muddy and result.progress == 0 and result.history == []
@@ -70,13 +72,29 @@ pub spec fn is_harmful(stage: Stage, treatment: Treatment) -> Bool {
   (treatment == :mud and stage != :muddy) or (treatment == :rinse and stage == :soaped)
 }
 
+pub spec fn is_mending(stage: Stage, treatment: Treatment) -> Bool {
+  stage == :clean and treatment == :rinse
+}
+
 // Gives the panel one tick's worth of a treatment.
 pub fn Coat.treat(edit self, treatment: Treatment) {
   spec was = old @stage
   claim @history == if @stage == :muddy and was != :muddy { [] } else { old @history + [treatment] }
 
-  spec meter = old @progress
-    + if is_needed(was, treatment) { 5 } else if is_harmful(was, treatment) { -1 } else { 0 }
+  spec change = if is_needed(was, treatment) {
+    5
+  } else if is_harmful(was, treatment) {
+    -1
+  } else {
+    0
+  }
+
+  spec meter = if is_mending(was, treatment) {
+    min(old @progress + 5, 0)
+  } else {
+    old @progress + change
+  }
+
   claim if meter >= 60 { Int(@stage) == Int(was) + 1 and @progress == 0 }
   claim if meter <= -60 { @stage == :muddy and @progress == 0 }
   claim if -60 < meter < 60 { @stage == was and @progress == meter }
@@ -169,9 +187,31 @@ pub proof fn time_for_harm(coat: Coat, treatment: Treatment, ticks: Int) {
   if ticks > 0 { time_for_harm(coat, treatment, ticks - 1) }
 }
 
+// No splash is for life: 12 ticks of water leave a clean panel's meter at 0, and more add nothing.
+pub proof fn time_to_mend(coat: Coat, ticks: Int) {
+  require coat.stage == :clean, ticks >= 0
+
+  spec after = coat.soaked(:rinse, ticks)
+  claim after.stage == :clean and after.progress == min(coat.progress + 5 * ticks, 0)
+  claim if ticks >= 12 { after.progress == 0 }
+
+  if ticks > 0 { time_to_mend(coat, ticks - 1) }
+}
+
+// However long a clean panel has stood in water, 60 ticks of mud spoil it.
+pub proof fn water_is_no_shield(coat: Coat, water: Int, mud: Int) {
+  require coat.stage == :clean, water >= 0, mud >= 60
+
+  claim coat.soaked(:rinse, water).soaked(:mud, mud).stage == :muddy
+
+  time_to_mend(coat, water)
+  time_for_harm(coat.soaked(:rinse, water), :mud, mud)
+}
+
 // Anything else leaves the meter where it is, however long it goes on.
 pub proof fn the_rest_does_nothing(coat: Coat, treatment: Treatment, ticks: Int) {
   require not is_needed(coat.stage, treatment), not is_harmful(coat.stage, treatment)
+  require not is_mending(coat.stage, treatment)
 
   spec after = coat.soaked(treatment, ticks)
   claim after.stage == coat.stage and after.progress == coat.progress
@@ -203,6 +243,8 @@ proof fn soak(coat: Coat, treatment: Treatment, ticks: Int) {
 
   if is_needed(coat.stage, treatment) {
     time_for_a_step(coat, treatment, ticks)
+  } else if is_mending(coat.stage, treatment) {
+    time_to_mend(coat, ticks)
   } else {
     // It isn't harmful either.
     the_rest_does_nothing(coat, treatment, ticks)
