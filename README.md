@@ -36,17 +36,18 @@ meter, which help raises and harm lowers, and which starts at 0 in each stage.
 |-|-|
 | Help: the step that the panel needs next | gains 5. At 60, the panel moves on a stage |
 | Harm: mud on a soapy or clean panel, or water on soap that hasn't been scrubbed in | loses 1. At -60, the panel is muddy again |
+| Water on a clean panel | gains 5, up to 0 and no further |
 | Anything else, or nothing | stays where it is |
 
 So from 0, a step takes 0.12 s and harm takes 0.6 s. After harm, a step can take up to 0.24 s, and
-part of a step can put off harm for up to 1.19 s. Nothing helps a clean panel, so its splashes of
-mud add up to 0.6 s, however much water comes between them. Each nozzle that wets a panel counts
-by itself, so two at once work twice as fast. More jets from one nozzle, or a second brush, add
-nothing.
+part of a step can put off harm for up to 1.19 s. Splashes of mud add up on a clean panel until
+water takes them off, which needs 0.12 s at most. Each nozzle that wets a panel counts by itself, so
+two at once work twice as fast. More jets from one nozzle, or a second brush, add nothing.
 
 - Proved: a clean panel has had those three treatments in that order since it last turned muddy.
   Only mud or an early rinse sets it back. The meter and the times are as above, and 0.24 s each of
   soap, scrubbing and rinsing, with nothing else, cleans a panel whatever has happened to it.
+  However long a clean panel has stood in water, 0.6 s of mud spoils it.
 - Proved of every tick of a run: each panel gets the treatment of each machine that reaches it, and
   no other. So it's soaped only in soap, scrubbed only at a brush and cleaned only in water, and
   only a mud nozzle spoils a clean one.
@@ -107,8 +108,6 @@ and would panic if they failed. `stet check -v` lists them.
 
 ## Open questions
 
-- Should water take splashes of mud off a clean panel? Today it doesn't, and nothing shows the
-  meter, so a panel that has had 0.59 s of mud looks spotless until the next drop, and passes.
 - Should a panel that's pressed against a nozzle get wet? Today the nozzle's tip pokes 10 cm into a
   van that touches its post, and then wets nothing. The tip could stop the van instead.
 - Should every panel that faces a nozzle in its mist get wet? Today only the thirteen jets count. On

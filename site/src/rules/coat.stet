@@ -12,7 +12,7 @@ const full_dose = 60
 // The right treatment works five times as fast as a harmful one, so a brief splash is forgiven.
 const gain = 5
 
-type Effect = helps | harms | nothing
+type Effect = helps | mends | harms | nothing
 
 table effect(stage: Stage, treatment: Treatment) -> Effect {
   :muddy    | :soap  => :helps
@@ -20,6 +20,7 @@ table effect(stage: Stage, treatment: Treatment) -> Effect {
   :soaped   | :scrub => :helps
   :soaped   | :rinse => :harms
   :scrubbed | :rinse => :helps
+  :clean    | :rinse => :mends
   _         | :mud   => :harms
   _         | _      => :nothing
 }
@@ -107,6 +108,7 @@ pub fn Coat.treat(edit self, treatment: Treatment) {
   @history = proof_only(@history + [treatment])
   match effect(@stage, treatment) {
     :helps => @progress += gain
+    :mends => @progress = min(@progress + gain, 0)
     :harms => @progress -= 1
     :nothing => return
   }

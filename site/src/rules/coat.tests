@@ -38,8 +38,8 @@ test "a step that's half done puts off harm" {
   expect stage_after([(:soap, 12), (:scrub, 11), (:rinse, 115)]) == :muddy
 }
 
-test "splashes of mud add up on a clean panel, and no machine takes them off" {
-  between = each(Treatment.soap, :scrub, :rinse)
+test "splashes of mud add up on a clean panel, and neither soap nor a brush takes them off" {
+  between = each(Treatment.soap, :scrub)
   splashed = [(Treatment.soap, 12), (:scrub, 12), (:rinse, 12), (:mud, 59), (between, 500)]
   expect stage_after(splashed) == :clean
   expect stage_after(splashed + [(:mud, 1)]) == :muddy
