@@ -1,5 +1,6 @@
 import test_tabs { BrowserTab, TestColor, css, in_row, wait }
-import ../driver { botched_wash, color_on_floor, drive, start_driving }
+import ../driver { botched_wash, clock, color_on_floor, drive, drive_spotless, hold_keys }
+import ../driver { start_driving, start_driving_in }
 
 with test_tabs
 
@@ -64,4 +65,47 @@ test "the van in the hall has the strip's colors" {
   // The edge of the soap's fan caught the back doors as they left it, but no brush did.
   expect tab.texts(css(".strip li")).has("Left back door: needs scrub")
   expect color_on_floor(tab, 49.75, 11.55) == TestColor { r: 0xff, g: 0x8f, b: 0xd0, a: 255 }
+}
+
+// Each panel that has a warning, and how many sixtieths of its gauge are drawn as full.
+fn warnings(tab: BrowserTab) -> List<(Text, Int)> {
+  var found = List<(Text, Int)>()
+  for tile in tab.texts(css(".strip li")) {
+    (title, _) = tile.cut(':')
+    gauge = in_row("{title}:", css(".gauge"))
+    if tab.count(gauge) == 0 { continue }
+    fill = tab.bounding_box(in_row("{title}:", css(".gauge > *")))
+    found.push(
+      (title, (fill.width / tab.bounding_box(gauge).width * 60.0).round().to_int_clamped())
+    )
+  }
+
+  found
+}
+
+test "straight through Learner Lane, only the grille has a warning" {
+  set_time_limit(2m)
+  tab = start_driving()
+  hold_keys(tab, ["up"], 6.5s)
+  expect tab.is_visible("You missed 3 spots") and clock(tab) == "6.34 s"
+  expect warnings(tab) == [("Grille", 38)]
+}
+
+test "the Burst Main demo passes with six warnings, and a restart clears them" {
+  set_time_limit(5m)
+  tab = start_driving_in(:burst)
+  drive_spotless(tab, :burst)
+  expect tab.texts(css(".verdict h2, .verdict strong")) == ["Spotless!", "17.85 s"]
+  expect warnings(tab) == [
+    ("Left headlight", 4),
+    ("Left wing", 40),
+    ("Left cab door", 42),
+    ("Left sliding door", 49),
+    ("Left wheel arch", 50),
+    ("Left tail", 45),
+  ]
+  expect_tiles_to_look_as_they_say(tab)
+
+  tab.press("r")
+  expect warnings(tab).is_empty()
 }
