@@ -19,6 +19,12 @@ pub fn Bodywork.stage(self, panel: Panel) -> Stage {
   @coats[Int(panel)].stage
 }
 
+pub fn Bodywork.warning(self, panel: Panel) -> Int? {
+  claim result == @coat(panel).warning()
+
+  @coats[Int(panel)].warning()
+}
+
 pub fn Bodywork.treat(edit self, panel: Panel, treatment: Treatment) {
   claim identical(@coat(panel), (old self).coat(panel).after(treatment))
   claim every other: Panel {

@@ -7,7 +7,7 @@ pub type Treatment = soap | scrub | rinse | mud
 
 // Help and harm move one meter, `progress`, in opposite directions. A panel moves on when that
 // reaches this, and is muddy again when it falls as far below 0.
-const full_dose = 60
+pub const full_dose = 60
 
 // The right treatment works five times as fast as a harmful one, so a brief splash is forgiven.
 const gain = 5
@@ -51,6 +51,7 @@ pub type Coat {
   history: ProofOnly<List<Treatment>> = proof_only([]),
 }
   claim -full_dose < @progress < full_dose
+  claim if @stage == :muddy { @progress >= 0 }
   claim if @stage == :soaped { @history.has(:soap) }
   claim if @stage == :scrubbed { has_soap_then_scrub(@history) }
   // A panel is clean only after soap, scrubbing and rinsing, in that order.
@@ -119,6 +120,14 @@ pub fn Coat.treat(edit self, treatment: Treatment) {
   } else if @progress <= -full_dose {
     self = Coat()
   }
+}
+
+// How far the meter has fallen toward -`full_dose`, if it's below 0.
+pub fn Coat.warning(self) -> Int? {
+  claim (result is not none) == (@progress < 0)
+  claim if result is some(harm) { harm == -@progress and 0 < harm < 60 }
+
+  if @progress < 0 { -@progress } else { none }
 }
 
 pub fn Stage.is_soapy(self) -> Bool {
@@ -208,6 +217,13 @@ pub proof fn water_is_no_shield(coat: Coat, water: Int, mud: Int) {
 
   time_to_mend(coat, water)
   time_for_harm(coat.soaked(:rinse, water), :mud, mud)
+}
+
+// No panel is lost without warning: on the tick before, its gauge was as full as it gets.
+pub proof fn a_warning_comes_first(coat: Coat, treatment: Treatment) {
+  require Int(coat.after(treatment).stage) < Int(coat.stage)
+
+  claim coat.warning() == 59
 }
 
 // Anything else leaves the meter where it is, however long it goes on.

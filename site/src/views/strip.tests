@@ -1,6 +1,7 @@
 import test_tabs { BrowserTab, TestColor, css, in_row, wait }
 import ../driver { botched_wash, clock, color_on_floor, drive, drive_spotless, hold_keys }
-import ../driver { start_driving, start_driving_in }
+import ../driver { replay, start_driving, start_driving_in }
+import ../rules/bays { Bay }
 
 with test_tabs
 
@@ -75,9 +76,14 @@ fn warnings(tab: BrowserTab) -> List<(Text, Int)> {
     gauge = in_row("{title}:", css(".gauge"))
     if tab.count(gauge) == 0 { continue }
     fill = tab.bounding_box(in_row("{title}:", css(".gauge > *")))
-    found.push(
-      (title, (fill.width / tab.bounding_box(gauge).width * 60.0).round().to_int_clamped())
-    )
+    sixtieths = (fill.width / tab.bounding_box(gauge).width * 60.0).round().to_int_clamped()
+    found.push((title, sixtieths))
+
+    // A screen reader is told the same.
+    expect tab.name_of(gauge) == "Warning: {title} is turning muddy"
+    told =
+      ["role", "aria-valuenow", "aria-valuemax"].map(name => tab.attribute(gauge, name) else "")
+    expect told == ["meter", "{sixtieths}", "60"]
   }
 
   found
@@ -108,4 +114,27 @@ test "the Burst Main demo passes with six warnings, and a restart clears them" {
 
   tab.press("r")
   expect warnings(tab).is_empty()
+}
+
+// Burst Main's demo as far as the first brush, and then into the mud beside it.
+const into_the_mud = "qwweweeeeewQQQQQEeeewwwEwwwqqq"
+
+// The test before this one has the clean panels, and a muddy one's meter is never below 0.
+test "all through a drive, the gauges are just those of the meters that are below 0" {
+  set_time_limit(5m)
+  (bay, moves, stage) =
+    each((Bay.learner, botched_wash, Stage.soaped), (Bay.burst, into_the_mud, Stage.scrubbed))
+  tab = start_driving_in(bay)
+  var driven = "", has_seen_stage = false
+  for move in moves.chars {
+    drive(tab, "{move}")
+    driven.push_char(move)
+    body = replay(bay, driven).body
+    harmed = Panel.all.filter(panel => body.warning(panel) is not none)
+    expect warnings(tab) == harmed.map(panel => ("{panel.title}", body.warning(panel) else 0))
+    if harmed.any(panel => body.stage(panel) == stage) { has_seen_stage = true }
+  }
+
+  expect has_seen_stage
+  expect_tiles_to_look_as_they_say(tab)
 }
