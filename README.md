@@ -54,6 +54,15 @@ two at once work twice as fast. More jets from one nozzle, or a second brush, ad
 - Only tested: which panels a brush touches, and that the canvas shows each machine where it
   stands and each nozzle's spray in its own liquid's color.
 
+**A panel has a warning exactly when its meter is below 0,** at any stage. On the strip, that's a red
+frame and a gauge, which is filled by the meter's share of the way to -60. A screen reader finds it
+as a named meter. The panel keeps its stage's look, and a clean one with a warning still passes.
+
+- Proved: a warning is there just then and gives that share, and no panel is muddy again without
+  first having a warning at 59/60.
+- Only tested: that the strip draws those warnings and names them. They're read back after each move
+  of two drives, and at the exit of two more.
+
 **Spray reaches only the panels that face it with nothing in between.** A nozzle throws thirteen
 jets. Walls, pillars, brushes, other nozzles and the van itself all stop them.
 

@@ -10,6 +10,7 @@
   --soap: #ff8fd0;
   --brush: #ffd84d;
   --water: #5ad2ff;
+  --alarm: #ff1f1f;
   --radius: 0.6rem;
 }
 
@@ -82,8 +83,14 @@ dialog { border: 2px solid var(--edge); background: var(--slate) }
 .strip > div { flex-basis: 0 }
 .strip h2 { font: 700 0.68rem/1.5 var(--font-sans); letter-spacing: 0.12em; text-align: center; text-transform: uppercase; color: var(--mist) }
 .strip ul { display: flex; margin: 0; padding: 0; list-style: none }
-.strip li { flex: 1; min-width: 0; margin: 0; font-size: 0.66rem; line-height: 1.2; text-align: center; white-space: nowrap }
-.strip svg { display: block; width: 100%; margin-bottom: 0.15rem }
+.strip li { position: relative; flex: 1; min-width: 0; margin: 0; font-size: 0.66rem; line-height: 1.2; text-align: center; white-space: nowrap }
+.strip li > svg { display: block; width: 100%; margin-bottom: 0.15rem }
+
+/* A warning frames the panel's picture, and leaves its paint in view. */
+.harm { position: absolute; inset: 0 0 auto; aspect-ratio: 60 / 70; border: 2px solid var(--alarm); border-radius: 0.25rem }
+.harm svg { position: absolute; top: 0; left: 0; width: max(0.95rem, 36%); height: auto; fill: var(--alarm); color: white }
+.gauge { position: absolute; inset: auto 1px 1px; height: max(0.4rem, 15%); background: black; outline: 1px solid white }
+.gauge > div { height: 100%; background: var(--alarm) }
 
 .stage-muddy { color: #d9ae82 }
 .stage-soaped { color: var(--soap) }

@@ -23,6 +23,10 @@ test "a phone has room for the game either way up, and a thumb can drive it" {
   tab.finger_down("Throttle", 20, 20)
   wait(7s)
   expect tab.is_visible("You missed 3 spots")
+
+  // The grille's warning is on the screen, and big enough to read.
+  gauge = tab.bounding_box(css(".gauge"))
+  expect gauge.width > 20.0 and gauge.height > 6.0 and gauge.y + gauge.height <= F64(height)
 }
 
 test "a control is let go when its finger slides off and lifts, or is interrupted" {
