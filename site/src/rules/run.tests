@@ -85,6 +85,31 @@ fn wetted(run: Run) -> List<Panel> {
   Panel.all.filter(panel => run.fans.any(fan => fan.jets.any(jet => jet.panel == panel)))
 }
 
+test "a van that's pressed against a nozzle gets all thirteen of its jets" {
+  var run = Run(:learner)
+  run.van = Van { position: xy(13, 12), heading: (-90.0).to_radians() }
+  for _ in 0..200 { run.tick(Controls { pedal: 1 }) }
+  expect run.van.position.y < 9.0
+  expect run.fans[0].jets.count(jet => jet.panel == :grille) == 13
+}
+
+test "a slide into Learner Lane's soap never gets its mouth inside the van" {
+  var run = Run(:learner), has_hit = false
+  for tick in 0..1000 {
+    is_sliding = 180 <= tick < 240
+    run.tick(Controls {
+      pedal: 1,
+      steering: if is_sliding { -1 } else { 0 },
+      handbrake: is_sliding,
+    })
+
+    expect (run.ticks, is_within(run.van, xy(13, 6))) == (run.ticks, false)
+    if run.impact > 0.0 and (run.van.position - xy(13, 6)).length() < 3.2 { has_hit = true }
+  }
+
+  expect has_hit
+}
+
 fn wetted_when_parked(bay: Bay, position: Vector) -> List<Panel> {
   var run = Run(bay)
   run.van.position = position
