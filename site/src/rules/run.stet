@@ -55,6 +55,13 @@ spec fn Run.is_aimed(self) -> Bool {
   }
 }
 
+// A point is inside the van if no panel faces it.
+spec fn Run.has_mouth_inside(self) -> Bool {
+  any nozzle in @layout.nozzles {
+    every panel: Panel { not panel.edge(@van.pose()).faces(nozzle.position) }
+  }
+}
+
 spec fn Fan.wets(self, panel: Panel) -> Bool { @jets.any(jet => jet.panel == panel) }
 
 spec fn is_sprayed(panel: Panel, fans: [Fan], liquid: Liquid) -> Bool {
@@ -141,6 +148,9 @@ pub fn Run.tick(edit self, controls: Controls) {
 
   // No driving forces the van into a wall, a pillar, a nozzle's post or a brush's shaft.
   claim if (old self).is_van_clear() { @is_van_clear() }
+
+  // Nor does it get a nozzle's mouth, where the jets start, inside the van.
+  claim if not (old self).has_mouth_inside() { not @has_mouth_inside() }
 
   // Each panel gets the treatment of every machine that reaches it, and no other.
   claim if is_running {

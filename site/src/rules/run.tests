@@ -2,6 +2,7 @@ import ./coat { Stage }
 import ./demo
 import ./shapes { Segment }
 import ./spray { Nozzle }
+import ./vector { toward }
 
 fn straight_on(bay: Bay, until_x: F64) -> Run {
   var run = Run(bay)
@@ -15,6 +16,7 @@ fn straight_on(bay: Bay, until_x: F64) -> Run {
 test "the clock waits for the pedal, and nothing touches the van at the start" {
   var run = Run(each(Bay.all))
   expect run.is_van_clear()
+    and run.layout.nozzles.all(nozzle => not is_within(run.van, nozzle.position))
   run.tick(Controls { steering: 1, handbrake: true })
   expect run.ticks == 0
   run.tick(Controls { pedal: -1 })
@@ -173,6 +175,32 @@ test "a tight spot holds the van, however it twists" (sides: [Neighbor; 2], move
         for solid in obstacles { expect_no_overlap(run.van, solid) }
       }
     }
+  }
+}
+
+// The van flies at a nozzle from anywhere in front of it, at up to 40 m/s. That's far faster than
+// it can be driven, and would take it clean past the mouth's edge in one tick.
+data Crash { bearing: Percent, heading: Percent, speed: Percent, spin: Percent, controls: Controls }
+
+test "however the van hits a nozzle, the mouth stays outside and its jets wet what they meet" (
+  crash: Crash,
+) {
+  set_time_limit(2m)
+  nozzle = Nozzle { liquid: :water, position: xy(26, 12), aim: 0 }
+  away = toward((F64(crash.bearing) * 1.6 - 80.0).to_radians())
+  var run = parked_among([nozzle], [])
+  run.van = Van {
+    position: nozzle.position + away * 3.6,
+    heading: (F64(crash.heading) * 3.6).to_radians(),
+    velocity: away * F64(crash.speed) * -0.4,
+    spin: F64(crash.spin) / 5.0 - 10.0,
+  }
+
+  for _ in 0..40 {
+    run.move_van(crash.controls)
+    run.aim_nozzles()
+    expect not is_within(run.van, nozzle.position)
+    expect run.fans[0].jets.all(jet => jet.length == nozzle.reach or jet.panel is not none)
   }
 }
 
