@@ -64,7 +64,8 @@ as a named meter. The panel keeps its stage's look, and a clean one with a warni
   of two drives, and at the exit of two more.
 
 **Spray reaches only the panels that face it with nothing in between.** A nozzle throws thirteen
-jets. Walls, pillars, brushes, other nozzles and the van itself all stop them.
+jets. Walls, pillars, brushes, other nozzles' posts and the van itself all stop them. Only the jets
+count, so a panel that lies between two of them stays dry, as one at a glancing angle may.
 
 - Proved of every tick of a run, with the van where it then is and all that stands in its bay: a jet
   wets a panel only if the panel faces it, is in reach, and has no obstacle or other panel before
@@ -90,14 +91,16 @@ sluice it away, and a full tile drains by itself in 45 s.
 - Only tested: where lather comes and goes, which tile each axle is on, what less grip does to the
   handling, and that lather is drawn where it lies.
 
-**The van stays out of walls, pillars, nozzles' posts and brushes' shafts.** It bounces off them,
-and where it's wedged, it stays put until it's driven out.
+**The van stays out of walls, pillars, nozzles and brushes' shafts.** It bounces off them, and where
+it's wedged, it stays put until it's driven out. A nozzle's spout stops the van 20 cm from its
+mouth, where the jets start, so a panel that's pressed against it in their line gets wet.
 
-- Proved: a tick never takes a van that's clear of them more than 5 cm into one. That's checked on
-  every tick, and a move that fails the check is undone.
+- Proved: a tick never takes a van that's clear of them more than 5 cm into one, and never gets a
+  nozzle's mouth inside the van. Both are checked on every tick, and a move that fails is undone.
 - Only tested: the geometry that measures those 5 cm, which is compared with walking round the van
-  in generated tight spots, and that each bay starts the van clear. That a wedged van can be driven
-  out is tested in just one place, between the pillar and the soap in Back to Front.
+  in generated tight spots, and that each bay starts the van clear. That a pressed panel gets wet is
+  tested in generated crashes. That a wedged van can be driven out is tested in just one place,
+  between the pillar and the soap in Back to Front.
 
 **Scores.** Three misses or fewer earn one star, a spotless van two, and a spotless one within par
 three. A bay's record is its cleanest run, and of those the fastest.
@@ -112,16 +115,11 @@ The handling, the bounces, the brushes' kick and the controls are only tested, a
 that every bay can be washed spotless within its par. The tests run the sound's code, but nobody has
 listened to it. No test looks at how tire marks, flying suds, wheels or the duck are drawn.
 
-Apart from the 5 cm, none of these rules is left to a check at run time. A few indexes and sums are,
-and would panic if they failed. `stet check -v` lists them.
+Apart from the 5 cm and the mouths, none of these rules is left to a check at run time. A few indexes
+and sums are, and would panic if they failed. `stet check -v` lists them.
 
 ## Open questions
 
-- Should a panel that's pressed against a nozzle get wet? Today the nozzle's tip pokes 10 cm into a
-  van that touches its post, and then wets nothing. The tip could stop the van instead.
-- Should every panel that faces a nozzle in its mist get wet? Today only the thirteen jets count. On
-  a parked van, about one such panel in five lies between two jets and stays dry, nearly always at
-  a glancing angle. More jets would narrow the gaps, and may call for new demos.
 - Should R, P and M go by their place on the keyboard, as W, A, S and D do? Today they go by their
   letter. So a Cyrillic layout has only Escape and the buttons, and on Colemak, R is the brake on
   the road but restarts from the inspection.

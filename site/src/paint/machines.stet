@@ -25,10 +25,10 @@ table caption(liquid: Liquid) -> Str {
 }
 
 pub fn draw_nozzle(pen: Pen, nozzle: Nozzle) {
-  post = nozzle.post()
+  (post, spout) = (nozzle.post(), nozzle.spout())
   center = post.spine.from
   disc(pen, center + shadow_shift, post.radius, shadow)
-  line(pen, [center, nozzle.position], 0.4, "#eef7fc")
+  line(pen, [spout.spine.from, spout.spine.to], spout.radius * 2.0, "#eef7fc")
   disc(pen, center, post.radius, liquid_color(nozzle.liquid))
   label(pen, badge(nozzle.liquid), center, 0.85, ink)
 }

@@ -6,7 +6,7 @@ import ./contact { Brush, bounce_off, is_clear_of, shaft_radius }
 import ./floor { Floor }
 import ./panels { Panel }
 import ./shapes { Solid, pillar }
-import ./spray { Jet, Liquid }
+import ./spray { Jet, Liquid, Nozzle }
 import ./van { Controls, Grip, Van, axle_offset, tick_seconds, ticks_a_second }
 import ./vector { Pose, Vector, xy }
 
@@ -38,7 +38,10 @@ pub type Run {
   stops_spray: List<Solid>,
 }
   claim identical(@stops_spray, all_that_stands(@layout, brush => brush.radius))
-  claim identical(@stops_van, all_that_stands(@layout, _ => shaft_radius))
+  claim identical(
+    @stops_van,
+    all_that_stands(@layout, _ => shaft_radius) + @layout.nozzles.map(nozzle => nozzle.spout()),
+  )
 
 // Every wall, pillar, nozzle's post and brush in a bay.
 spec fn all_that_stands(layout: Layout, radius_of: fn(Brush) -> F64) -> [Solid] {
@@ -56,9 +59,9 @@ spec fn Run.is_aimed(self) -> Bool {
 }
 
 // A point is inside the van if no panel faces it.
-spec fn Run.has_mouth_inside(self) -> Bool {
-  any nozzle in @layout.nozzles {
-    every panel: Panel { not panel.edge(@van.pose()).faces(nozzle.position) }
+spec fn has_mouth_inside(van: Pose, nozzles: [Nozzle]) -> Bool {
+  any nozzle in nozzles {
+    every panel: Panel { not panel.edge(van).faces(nozzle.position) }
   }
 }
 
@@ -108,7 +111,9 @@ fn Run.laid_out(bay: Bay, take layout: Layout) -> Run {
   var run = Run {
     bay,
     van: Van { position: layout.start },
-    stops_van: fixed + layout.brushes.map(brush => brush.shaft()),
+    stops_van: fixed
+      + layout.brushes.map(brush => brush.shaft())
+      + layout.nozzles.map(nozzle => nozzle.spout()),
     stops_spray: fixed + layout.brushes.map(brush => brush.bristles()),
     layout,
   }
@@ -122,6 +127,14 @@ pub fn Run.is_over(self) -> Bool { @van.position.x > @layout.exit.x }
 fn Run.is_van_clear(self) -> Bool {
   pose = @van.pose()
   @stops_van.all(solid => is_clear_of(pose, solid))
+}
+
+// `is_clear_of` measures from the van's outline, so it can't tell which side of that a mouth is on.
+fn Run.are_mouths_outside(self) -> Bool {
+  claim result == not has_mouth_inside(@van.pose(), @layout.nozzles)
+
+  pose = @van.pose()
+  @layout.nozzles.all(nozzle => Panel.all.any(panel => panel.edge(pose).faces(nozzle.position)))
 }
 
 pub fn Run.grip(self) -> Grip {
@@ -146,11 +159,13 @@ pub fn Run.tick(edit self, controls: Controls) {
 
   claim @bay == old @bay and identical(@layout, old @layout)
 
-  // No driving forces the van into a wall, a pillar, a nozzle's post or a brush's shaft.
+  // No driving forces the van into a wall, a pillar, a nozzle or a brush's shaft.
   claim if (old self).is_van_clear() { @is_van_clear() }
 
   // Nor does it get a nozzle's mouth, where the jets start, inside the van.
-  claim if not (old self).has_mouth_inside() { not @has_mouth_inside() }
+  claim if not has_mouth_inside((old @van).pose(), @layout.nozzles) {
+    not has_mouth_inside(@van.pose(), @layout.nozzles)
+  }
 
   // Each panel gets the treatment of every machine that reaches it, and no other.
   claim if is_running {
@@ -181,6 +196,12 @@ pub fn Run.tick(edit self, controls: Controls) {
 }
 
 fn Run.move_van(edit self, controls: Controls) {
+  claim identical(self, Run { ..old self, van: @van, rubs: @rubs, impact: @impact })
+  claim if (old self).is_van_clear() { @is_van_clear() }
+  claim if not has_mouth_inside((old @van).pose(), @layout.nozzles) {
+    not has_mouth_inside(@van.pose(), @layout.nozzles)
+  }
+
   Van { position, heading, .. } = @van
   @van.drive(controls, @grip())
   @rubs.clear()
@@ -192,7 +213,7 @@ fn Run.move_van(edit self, controls: Controls) {
   for solid in @stops_van { @impact += bounce_off(edit @van, solid) }
 
   // In a tight spot, one solid bounces the van into another. It has no room to move, so it stays.
-  if not @is_van_clear() { @van = Van { ..@van, position, heading } }
+  if not (@is_van_clear() and @are_mouths_outside()) { @van = Van { ..@van, position, heading } }
 }
 
 fn Run.aim_nozzles(edit self) {

@@ -1,7 +1,6 @@
 import ./coat { Stage }
 import ./demo
 import ./shapes { Segment }
-import ./spray { Nozzle }
 import ./vector { toward }
 
 fn straight_on(bay: Bay, until_x: F64) -> Run {
@@ -72,8 +71,9 @@ fn is_within(van: Van, point: Vector) -> Bool {
 
 test "a pirouette between the pillar and the soap doesn't leave the van stuck on the pillar" {
   var run = Run(:backward)
-  for move in "wwwwwwwwwwwwwwwqqwwwwwwEEEEEEEEEE".bytes {
+  for move in "wwwwwwwwwwwwwwwqwwqwqwqwEEEEEEEEEE".bytes {
     for _ in 0..demo.ticks_a_move { run.tick(demo.controls_for(move)) }
+    for solid in run.stops_van { expect_no_overlap(run.van, solid) }
   }
 
   expect (run.van.position - xy(49.3, 7)).length() < 2.0

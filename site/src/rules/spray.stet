@@ -1,7 +1,7 @@
 // A nozzle throws a fan of jets, and each jet stops at the first thing that it meets.
 import ./coat { Treatment }
 import ./panels { Panel }
-import ./shapes { Ray, Solid, pillar }
+import ./shapes { Ray, Segment, Solid, pillar }
 import ./vector { Pose, Vector, toward }
 
 const jets_in_a_fan = 13
@@ -129,3 +129,8 @@ fn Nozzle.ray(self, index: Int) -> Ray {
 
 // The post that carries the nozzle stands just behind it.
 pub fn Nozzle.post(self) -> Solid { pillar(@position - toward(@aim.to_radians()) * 0.7, 0.6) }
+
+// The spout runs from the post to the mouth, where the jets start. It stops the van, and not spray.
+pub fn Nozzle.spout(self) -> Solid {
+  Solid { spine: Segment { from: @post().spine.from, to: @position }, radius: 0.2 }
+}

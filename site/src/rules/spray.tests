@@ -1,5 +1,4 @@
 import sim
-import ./shapes { Segment }
 import ./vector { xy }
 
 const parked = Pose { position: xy(0, 0), forward: xy(1, 0) }
