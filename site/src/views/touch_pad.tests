@@ -88,3 +88,42 @@ test "no button of the report takes a tap in its first half second, but each doe
   tap_on_report(tab, tab.bounding_box(button))
   expect tab.count(css("dialog")) == 0 and tab.texts(css("h1")) == [title]
 }
+
+// Layout is rounded to fractions of a pixel.
+fn is_inside(box: BoundingBox, outer: BoundingBox) -> Bool {
+  outer.x - 0.5 <= box.x
+    and box.x + box.width <= outer.x + outer.width + 0.5
+    and outer.y - 0.5 <= box.y
+    and box.y + box.height <= outer.y + outer.height + 0.5
+}
+
+// The part of the report that holds the photos, and that cuts them off if they scroll.
+fn photo_frame(tab: BrowserTab) -> BoundingBox {
+  tab.bounding_box(css("dialog > :is(.photo, :has(.photo))"))
+}
+
+fn expect_three_whole_photos(tab: BrowserTab) {
+  photos = tab.bounding_boxes(css(".photo"))
+  buttons = tab.bounding_boxes(css("dialog button"))
+  expect photos.size == 3 and buttons.size == 3
+  expect not photos.any(photo => buttons.any(button => button.overlaps(photo)))
+
+  (frame, report) = (photo_frame(tab), tab.bounding_box(css("dialog")))
+  expect photos.all(photo => is_inside(photo, frame))
+  expect (photos + buttons).all(box => is_inside(box, report))
+  expect is_inside(report, BoundingBox { x: 0, y: 0, width: 800, height: 370 })
+}
+
+test "on a sideways phone, three photos and the buttons all show whole, even with a new best" {
+  set_time_limit(2m)
+  has_record = each(false, true)
+  tab = open_on_phone(800, 370)
+  if has_record {
+    tab.store(:local, "records", `{"scores":{"learner":{"missed":9,"ticks":900}}}`)
+  }
+
+  tab.tap("Drive")
+  drive_out(tab)
+  expect tab.is_visible("New best") == has_record
+  expect_three_whole_photos(tab)
+}
