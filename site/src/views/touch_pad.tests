@@ -1,4 +1,5 @@
 import test_tabs { BoundingBox, BrowserTab, css, open_blank_tab, wait }
+import ../driver { drive_spotless, hold_keys }
 
 with test_tabs
 
@@ -126,4 +127,45 @@ test "on a sideways phone, three photos and the buttons all show whole, even wit
   drive_out(tab)
   expect tab.is_visible("New best") == has_record
   expect_three_whole_photos(tab)
+}
+
+// Scrolls down the report, and expects each photo to show whole on the way.
+fn expect_a_clear_view_of_each_photo(tab: BrowserTab, screen: BoundingBox) {
+  var seen = Set<Int>()
+  for _ in 0..80 {
+    (frame, report) = (photo_frame(tab), tab.bounding_box(css("dialog")))
+    expect is_inside(report, screen)
+    for button in tab.bounding_boxes(css("dialog button")) {
+      expect is_inside(button, report) and not button.overlaps(frame)
+    }
+
+    photos = tab.bounding_boxes(css(".photo"))
+    for index, photo in photos {
+      if is_inside(photo, frame) and is_inside(photo, report) { seen.add(index) }
+    }
+
+    if seen.size == photos.size { break }
+    tab.press("down")
+    wait(200ms)
+  }
+
+  expect seen.size == tab.count(css(".photo"))
+}
+
+test "on any screen, each photo can be scrolled into full view, and no button lies over one" {
+  set_time_limit(5m)
+  photos = each(1, 3, 15)
+  tab = open_on_phone(800, 370)
+  if photos == 15 { tab.tap(css("strong", text: "Back to Front")) }
+  tab.tap("Drive")
+  if photos == 1 { drive_spotless(tab, :learner) } else { hold_keys(tab, ["up"], 6.4s) }
+  expect tab.count(css(".photo")) == photos
+
+  for (width, height) in [(800, 370), (568, 320), (360, 640), (1280, 800)] {
+    tab.resize(width, height)
+    tab.press("home")
+    wait(200ms)
+    screen = BoundingBox { x: 0, y: 0, width: F64(width), height: F64(height) }
+    expect_a_clear_view_of_each_photo(tab, screen)
+  }
 }
