@@ -18,7 +18,9 @@ Escape pauses too. Holding it, R, P or M counts as one press, and keys with Ctrl
 left to the browser.
 
 A touch screen gets buttons, where Drift is the throttle and the handbrake at once. There, the
-inspection's buttons ignore taps for their first 0.7 s, since a thumb may still be driving.
+inspection's buttons ignore taps for their first 0.7 s, since a thumb may still be driving. On any
+screen they stay in view and never lie over a photo. The photos may scroll, but three fit whole at
+800 by 370.
 
 It's written in Stet, whose pages are experimental, and it has been tried only in Chromium.
 

@@ -116,7 +116,10 @@ dialog { border: 2px solid var(--edge); background: var(--slate) }
 .stars { color: #46627e; white-space: nowrap }
 .stars b { color: var(--brush); font-weight: inherit }
 
-dialog.inspection { width: min(46rem, 100vw - 1.5rem); max-width: none }
+/* The findings scroll, and the buttons have a row of their own below them. */
+dialog.inspection { display: flex; flex-direction: column; gap: 0; width: min(46rem, 100vw - 1.5rem); max-width: none; padding: 0 }
+.findings { overflow-y: auto; margin: 0; padding: 1.5rem 1.5rem 0 }
+.inspection footer { margin: 0; padding: 0.5rem 1.5rem 1.5rem }
 .verdict { display: grid; grid-template-columns: 1fr auto; align-items: baseline; gap: 0.1rem 1rem; outline: none }
 .verdict > :nth-child(even) { justify-self: end }
 .verdict :is(h2, strong, .stars) { font-size: clamp(1.3rem, 4vw, 2.1rem); line-height: 1.15 }
@@ -140,7 +143,6 @@ dialog.inspection { width: min(46rem, 100vw - 1.5rem); max-width: none }
 .photo b { display: block; color: #16161d }
 .photo .ring { fill: none; stroke: #ff3b3b; stroke-width: 3; stroke-linecap: round }
 .photo.portrait { margin: 1.5rem 1rem; rotate: -1.2deg }
-.inspection footer { position: sticky; bottom: 0 }
 
 @media (width >= 40rem) and (height >= 30rem) {
   .photos:not(:has(> :nth-child(4))) .photo { flex-grow: 1; max-width: 12rem }
@@ -228,4 +230,9 @@ dialog.inspection { width: min(46rem, 100vw - 1.5rem); max-width: none }
   .strip { padding-block: 0.1rem }
   .strip li { font-size: 0 }
   .hall .briefing { inset: auto 0 0.6rem }
+  .findings { padding-top: 0.6rem }
+  .verdict :is(h2, strong, .stars) { font-size: 1.5rem }
+  .photos { margin-block: 0.7rem }
+  .photo.portrait { max-width: 26rem; margin: 0.7rem auto }
+  .inspection footer { padding-bottom: 0.6rem }
 }

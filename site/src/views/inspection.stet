@@ -45,28 +45,30 @@ pub view Inspection(run: Run) {
     on.close={game.choose(run.bay)}
     on.keydown={if input.fresh_press(event) == "r" { game.start(run.bay) }}
   >
-    // The focus starts here and not on a button, which a late tap of the handbrake would press.
-    <div class="verdict" tabindex="-1" autofocus>
-      <small>"Exit inspection · {run.bay.title}"</small>
-      <Stars count={@stars}/>
-      <h2>
-        if @verdict.missed == 0 {
-          "Spotless!"
-        } else {
-          "You missed {@verdict.missed.with_noun("spot", "spots")}"
-        }
-      </h2>
-      <strong>{clock_text(@verdict.ticks)}</strong>
-      <p>{advice(@stars, run.bay)}</p>
-      if game.is_new_best { <span class="badge success">"New best"</span> }
-    </div>
-    if @verdict.missed == 0 {
-      <Portrait body={run.body}/>
-    } else {
-      <div class="photos">
-        for panel in run.body.missed() { <Photo subject={panel} body={run.body}/> }
+    <div class="findings">
+      // The focus starts here and not on a button, which a late tap of the handbrake would press.
+      <div class="verdict" tabindex="-1" autofocus>
+        <small>"Exit inspection · {run.bay.title}"</small>
+        <Stars count={@stars}/>
+        <h2>
+          if @verdict.missed == 0 {
+            "Spotless!"
+          } else {
+            "You missed {@verdict.missed.with_noun("spot", "spots")}"
+          }
+        </h2>
+        <strong>{clock_text(@verdict.ticks)}</strong>
+        <p>{advice(@stars, run.bay)}</p>
+        if game.is_new_best { <span class="badge success">"New best"</span> }
       </div>
-    }
+      if @verdict.missed == 0 {
+        <Portrait body={run.body}/>
+      } else {
+        <div class="photos">
+          for panel in run.body.missed() { <Photo subject={panel} body={run.body}/> }
+        </div>
+      }
+    </div>
     <footer class.just-up={@is_just_up}>
       <button on.click={game.choose(run.bay)}>"All bays"</button>
       <button class.primary={@next_bay is none} on.click={game.start(run.bay)}>"Wash again"</button>

@@ -113,6 +113,11 @@ fn expect_three_whole_photos(tab: BrowserTab) {
   expect photos.all(photo => is_inside(photo, frame))
   expect (photos + buttons).all(box => is_inside(box, report))
   expect is_inside(report, BoundingBox { x: 0, y: 0, width: 800, height: 370 })
+
+  // There's nothing to scroll.
+  tab.press("end")
+  wait(200ms)
+  expect tab.bounding_boxes(css(".photo")) == photos
 }
 
 test "on a sideways phone, three photos and the buttons all show whole, even with a new best" {
