@@ -39,6 +39,16 @@ test "P pauses and resumes, and R starts again" {
   expect clock(tab) == "0.00 s"
 }
 
+test "M mutes and unmutes during a pause" {
+  tab = start_driving()
+  hold_keys(tab, ["up"], 500ms)
+  for key in ["p", "m", "p"] { tab.press(key) }
+  wait(500ms)
+  expect clock(tab) == "1.00 s" and tab.is_visible("Unmute")
+  for key in ["p", "m", "p"] { tab.press(key) }
+  expect tab.is_visible("Mute") and not tab.is_visible("Keep driving")
+}
+
 test "holding Escape pauses the run, and leaves it paused" {
   tab = start_driving()
   hold_keys(tab, ["up"], 500ms)

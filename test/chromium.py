@@ -1,0 +1,94 @@
+"""Opens the built site in Chromium, in real time, for what Stet's page tests can't do."""
+import contextlib, functools, http.server, json, os, shutil, subprocess, sys, tempfile, threading, time
+
+PATIENCE_SECONDS = 120
+
+
+def skip(reason):
+    with open(os.environ["SKIP_FILE"], "w") as file:
+        file.write(reason)
+    sys.exit(0)
+
+
+class Tab:
+    """Speaks the DevTools protocol, in which each message is JSON and then a zero byte."""
+
+    def __init__(self, browser):
+        self.browser, self.unread, self.calls, self.session = browser, b"", 0, {}
+        target = self.call("Target.createTarget", url="about:blank")
+        self.session = self.call("Target.attachToTarget", flatten=True, **target)
+        self.call("Page.enable")
+
+        # The game pauses when it loses the focus.
+        self.call("Emulation.setFocusEmulationEnabled", enabled=True)
+
+    def call(self, method, **params):
+        self.calls += 1
+        request = {"id": self.calls, "method": method, "params": params, **self.session}
+        self.browser.stdin.write(json.dumps(request).encode() + b"\0")
+        self.browser.stdin.flush()
+        while True:
+            while b"\0" not in self.unread:
+                more = self.browser.stdout.read1()
+                assert more, "Chromium has quit"
+                self.unread += more
+            message, self.unread = self.unread.split(b"\0", 1)
+            reply = json.loads(message)
+            if reply.get("id") == self.calls:
+                assert "result" in reply, reply
+                return reply["result"]
+
+    def value(self, script):
+        reply = self.call("Runtime.evaluate", expression=script, returnByValue=True, awaitPromise=True)
+        assert "exceptionDetails" not in reply, reply
+        return reply["result"].get("value")
+
+    def text(self, selector):
+        return self.value(f"document.querySelector({json.dumps(selector)})?.textContent")
+
+    def shows(self, selector):
+        return self.text(selector) is not None
+
+    def key(self, kind, code, key):
+        self.call("Input.dispatchKeyEvent", type=kind, code=code, key=key)
+        self.value("new Promise(requestAnimationFrame).then(() => new Promise(requestAnimationFrame))")
+
+    def press(self, code, key):
+        self.key("keyDown", code, key)
+        self.key("keyUp", code, key)
+
+    def start_driving(self):
+        self.call("Page.navigate", url=os.environ["URL"])
+        wait_until(lambda: self.shows(".start"))
+        self.call("Runtime.evaluate", expression="document.querySelector('.start').click()", userGesture=True)
+        wait_until(lambda: self.shows(".dashboard"))
+
+
+def wait_until(condition):
+    deadline = time.monotonic() + PATIENCE_SECONDS
+    while not condition():
+        assert time.monotonic() < deadline, "gave up waiting"
+        time.sleep(0.02)
+
+
+class Site(http.server.SimpleHTTPRequestHandler):
+    def log_message(self, *_):
+        pass
+
+
+@contextlib.contextmanager
+def open_tab():
+    names = [os.environ.get("CHROME_PATH", "chromium"), "chromium-browser", "google-chrome"]
+    program = next(filter(None, map(shutil.which, names)), None) or skip("Chromium wasn't found")
+    site = functools.partial(Site, directory=os.environ["SITE"])
+    server = http.server.ThreadingHTTPServer(("127.0.0.1", int(os.environ["PORT"])), site)
+    threading.Thread(target=server.serve_forever, daemon=True).start()
+    with tempfile.TemporaryDirectory(ignore_cleanup_errors=True) as profile:
+        # Chromium reads the protocol from file 3 and answers on file 4. It quits when 3 is closed.
+        command = ["sh", "-c", 'exec "$@" 3<&0 4>&1 </dev/null >/dev/null 2>&1', "sh", program]
+        flags = ["--headless", "--no-sandbox", "--remote-debugging-pipe", f"--user-data-dir={profile}"]
+        with subprocess.Popen(command + flags, stdin=subprocess.PIPE, stdout=subprocess.PIPE) as browser:
+            try:
+                yield Tab(browser)
+            finally:
+                browser.terminate()
