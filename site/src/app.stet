@@ -30,12 +30,11 @@ fn press_key(event: KeyEvent) {
   if game.phase != :driving or input.is_for_browser(event) { return }
   if input.control_of(event.code) is some(control) {
     input.hold(event.code, control)
-  } else if pressed is some(name) {
-    match name {
-      "m" => sound.toggle()
-      "r" => game.start(game.run.bay)
-      "p" | "escape" => game.pause()
-      else => return
+  } else if pressed is some(command) {
+    match command {
+      :mute => sound.toggle()
+      :restart => game.start(game.run.bay)
+      :pause | :escape => game.pause()
     }
   }
 

@@ -16,11 +16,31 @@ pub table control_of(code: Str) -> Control? {
 
 pub fn is_for_browser(event: KeyEvent) -> Bool { event.ctrl or event.meta or event.alt }
 
-// The key's name in lower case, unless it's only repeating or is part of a browser's shortcut.
-// Every keydown handler asks this, since a key can be held from one screen to the next.
-pub fn fresh_press(event: KeyEvent) -> Text? {
+// Escape isn't `pause`, since a dialog hears it by itself.
+pub type Command = restart | pause | mute | escape
+
+table command_named(name: Str) -> Command? {
+  "r" or "R" => :restart
+  "p" or "P" => :pause
+  "m" or "M" => :mute
+  "Escape"   => :escape
+  else       => none
+}
+
+// `code` is the key's place, and `key` is what it types.
+fn command_of(code: Str, key: Str) -> Command? {
+  // On no layout does a key that drives also restart, pause or mute.
+  claim if code is "KeyW" | "KeyA" | "KeyS" | "KeyD" { result is none }
+
+  _ = code
+  command_named(key)
+}
+
+// What a key asks for, unless it's only repeating or is part of a browser's shortcut. Every keydown
+// handler asks this, since a key can be held from one screen to the next.
+pub fn fresh_press(event: KeyEvent) -> Command? {
   if is_for_browser(event) { return none }
-  if not event.repeat { return event.key.lower_ascii() }
+  if not event.repeat { return command_of(event.code, event.key) }
 
   // The browser would take these to press the focused button, or to close a dialog.
   if event.key is "Enter" | " " | "Escape" { event.prevent_default() }

@@ -1,7 +1,44 @@
 import test_tabs { BrowserTab, css, open_blank_tab, wait }
+import unicode
 import ./driver { hold_keys, panels_on_canvas, replay, start_driving, start_driving_in }
 
 with test_tabs
+
+// What each layout types in the places of a US keyboard's letters and its semicolon.
+const places = "QWERTYUIOPASDFGHJKL;ZXCVBNM"
+
+// The places that restart, pause and mute, whether or not Caps Lock is on.
+fn commands_on(layout: Str) -> List<Text> {
+  expect layout.char_count() == places.size
+  [Command.restart, :pause, :mute].map(command => {
+    var found = "", at = 0
+    for typed in layout.chars {
+      place = Char(places[at])
+      code = if place == ';' { "Semicolon" } else { "Key{place}" }
+      expect command_of(code, unicode.upper("{typed}")) == command_of(code, "{typed}")
+      if command_of(code, "{typed}") == command { found.push_char(place) }
+      at += 1
+    }
+
+    found
+  })
+}
+
+test commands_on {
+  "qwertyuiopasdfghjkl;zxcvbnm" => ["R", "P", "M"]  // US
+  "azertyuiopqsdfghjklmwxcvbn," => ["R", "P", ";"]  // French
+  "',.pyfgcrlaoeuidhtns;qjkxbm" => ["O", "R", "M"]  // Dvorak
+  "qwfpgjluy;arstdhneiozxcvbkm" => ["", "R", "M"]   // Colemak
+  "qdrwbjfup;ashtgyneoizxmcvkl" => ["E", "O", "C"]  // Workman
+  "йцукенгшщзфывапролджячсмить" => ["R", "P", "M"]  // Russian
+  ";ςερτυθιοπασδφγηξκλ´ζχψωβνμ" => ["R", "P", "M"]  // Greek
+}
+
+test "only a character outside ASCII goes by its place" {
+  expect command_of("KeyR", each("ı", "é", "๑", "لا")) == :restart
+  expect command_of(each("KeyR", "KeyP", "KeyM"), each("Dead", "Unidentified", ",", "")) is none
+  expect command_of(each("Escape", "CapsLock"), "Escape") == :escape
+}
 
 // Ahead, left, a drift to the right and then back, all on the dry floor of Back to Front.
 const maneuver = "wwwqqEExxx"

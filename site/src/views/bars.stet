@@ -68,8 +68,8 @@ pub view PauseDialog() {
     aria-label="Paused"
     on.close={game.resume()}
     on.keydown={match input.fresh_press(event) {
-      some("p") => game.resume()
-      some("r") => game.start(game.run.bay)
+      some(:pause) => game.resume()
+      some(:restart) => game.start(game.run.bay)
       else => return
     }}
   >

@@ -43,7 +43,7 @@ pub view Inspection(run: Run) {
     class="inspection"
     aria-label="Exit inspection"
     on.close={game.choose(run.bay)}
-    on.keydown={if input.fresh_press(event) == "r" { game.start(run.bay) }}
+    on.keydown={if input.fresh_press(event) == :restart { game.start(run.bay) }}
   >
     <div class="findings">
       // The focus starts here and not on a button, which a late tap of the handbrake would press.
