@@ -15,7 +15,12 @@ There are four bays. The menu plays a spotless run of the chosen one, and the br
 | Restart, pause or mute | R, P or M |
 
 Escape pauses too. Holding it, R, P or M counts as one press, and keys with Ctrl, Alt or Meta are
-left to the browser.
+left to the browser. M works in a pause too, and R in a pause and at the inspection.
+
+W, A, S and D go by their place on the keyboard, and a key in one of those places is never R, P or
+M. Any other key goes by its letter, or by its place on a US keyboard if it types a character
+outside ASCII. So a layout that has r, p or m in a driving place has no key for it, and needs the
+button. On Colemak, that's Restart.
 
 A touch screen gets buttons, where Drift is the throttle and the handbrake at once. There, the
 inspection's buttons ignore taps for their first 0.7 s, since a thumb may still be driving. On any
@@ -27,6 +32,7 @@ It's written in Stet, whose pages are experimental, and it has been tried only i
     stet run --watch    # serves the page, and needs Node 22.15 or later
     stet prove
     stet test           # the page's tests need Chromium
+    stet test --scripts # adds those in test/, which need Python 3.10 too
     stet release        # writes the site to site/dist
 
 ## The rules, and how they're checked
@@ -113,18 +119,17 @@ three. A bay's record is its cleanest run, and of those the fastest.
 - Only tested: that ticks keep pace with real time, that the page enters and saves each finished run
   and no demo, and that two tabs keep each other's records.
 
+**A key that drives never restarts, pauses or mutes.**
+
+- Proved: a key in the place of W, A, S or D is no command, whatever it types.
+- Only tested: which keys are, on seven layouts, and that each screen obeys them.
+
 The handling, the bounces, the brushes' kick and the controls are only tested, as is the fact
 that every bay can be washed spotless within its par. The tests run the sound's code, but nobody has
 listened to it. No test looks at how tire marks, flying suds, wheels or the duck are drawn.
 
 Apart from the 5 cm and the mouths, none of these rules is left to a check at run time. A few indexes
 and sums are, and would panic if they failed. `stet check -v` lists them.
-
-## Open questions
-
-- Should R, P and M go by their place on the keyboard, as W, A, S and D do? Today they go by their
-  letter. So a Cyrillic layout has only Escape and the buttons, and on Colemak, R is the brake on
-  the road but restarts from the inspection.
 
 ## The code
 

@@ -32,8 +32,10 @@ fn command_of(code: Str, key: Str) -> Command? {
   // On no layout does a key that drives also restart, pause or mute.
   claim if code is "KeyW" | "KeyA" | "KeyS" | "KeyD" { result is none }
 
-  _ = code
-  command_named(key)
+  if control_of(code) is not none { return none }
+
+  // A letter's code is "Key" and then what that place types on a US keyboard.
+  command_named(if key.is_ascii() { key } else { try code.strip_prefix("Key") })
 }
 
 // What a key asks for, unless it's only repeating or is part of a browser's shortcut. Every keydown

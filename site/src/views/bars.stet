@@ -70,6 +70,7 @@ pub view PauseDialog() {
     on.keydown={match input.fresh_press(event) {
       some(:pause) => game.resume()
       some(:restart) => game.start(game.run.bay)
+      some(:mute) => sound.toggle()
       else => return
     }}
   >
