@@ -1,5 +1,5 @@
 import test_tabs { css, role, wait }
-import ../driver { drive_spotless, hold_keys, start_driving, start_driving_in }
+import ../driver { drive_spotless, hold_keys, open_game, start_driving, start_driving_in }
 
 with test_tabs
 
@@ -41,4 +41,27 @@ test "two tabs that finish at about the same time keep each other's records" {
     expect tab.texts(css(".bays small"))
       == ["3 missed in 6.34 s", "Par 30 s", "15 missed in 6.17 s", "Par 40 s"]
   }
+}
+
+test "an impossible record counts as none, and the other bays keep theirs" {
+  set_time_limit(2m)
+  tab = open_game()
+  tab.store(
+    :local,
+    "records",
+    `{"scores":{"learner":{"missed":-1,"ticks":634},"backward":{"missed":15,"ticks":617}}}`,
+  )
+  tab.reload()
+  tab.set_frame_rate(10)
+  wait(300ms)
+  expect tab.texts(css(".bays small"))
+    == ["Par 20 s", "Par 30 s", "15 missed in 6.17 s", "Par 40 s"]
+  expect tab.count(role(:img, "0 of 3 stars")) == 4
+
+  tab.click("Drive")
+  hold_keys(tab, ["up"], 7s)
+  expect not tab.is_visible("New best")
+  tab.click("All bays")
+  expect tab.texts(css(".bays small"))
+    == ["3 missed in 6.34 s", "Par 30 s", "15 missed in 6.17 s", "Par 40 s"]
 }
