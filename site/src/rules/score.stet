@@ -44,7 +44,14 @@ pub fn Score.beats(self, other: Score) -> Bool {
 pub data Records { scores: Map<Text, Score> = Map() }
 pub Records is Json
 
-pub fn Records.best(self, bay: Bay) -> Score? { @scores.get(bay.name) }
+pub fn Records.best(self, bay: Bay) -> Score? {
+  // A bay's record is what was saved for it, unless no run could have scored that.
+  spec saved = @scores.get(bay.name)
+  spec is_real = saved is some(score) and 0 <= score.missed <= 15 and score.ticks > 0
+  claim result == if is_real { saved } else { none }
+
+  @scores.get(bay.name)
+}
 
 pub fn Records.enter(edit self, bay: Bay, score: Score) {
   claim @best(bay) == score or @best(bay) == (old self).best(bay)

@@ -65,3 +65,26 @@ test "an impossible record counts as none, and the other bays keep theirs" {
   expect tab.texts(css(".bays small"))
     == ["3 missed in 6.34 s", "Par 30 s", "15 missed in 6.17 s", "Par 40 s"]
 }
+
+test "whatever numbers one bay's record has, the other bays keep theirs" {
+  tab = open_game()
+  for (missed, ticks, shown) in [
+    ("0", "1", "Spotless in 0.01 s"),
+    ("15", "634", "15 missed in 6.34 s"),
+    ("16", "634", "Par 20 s"),
+    ("0", "0", "Par 20 s"),
+    ("3", "-634", "Par 20 s"),
+    ("-0.5", "634", "Par 20 s"),
+    ("1e30", "634", "Par 20 s"),
+    ("3", "-99999999999999999999", "Par 20 s"),
+  ] {
+    learner = "\{\"missed\":{missed},\"ticks\":{ticks}}"
+    tab.store(
+      :local,
+      "records",
+      `{"scores":{"learner":` + learner + `,"burst":{"missed":2,"ticks":1900}}}`,
+    )
+    expect (learner, tab.texts(css(".bays small")))
+      == (learner, [shown, "Par 30 s", "Par 40 s", "2 missed in 19.00 s"])
+  }
+}
