@@ -111,13 +111,16 @@ mouth, where the jets start, so a panel that's pressed against it in their line 
   between the pillar and the soap in Back to Front.
 
 **Scores.** Three misses or fewer earn one star, a spotless van two, and a spotless one within par
-three. A bay's record is its cleanest run, and of those the fastest.
+three. A bay's record is its cleanest run, and of those the fastest. A saved one with misses outside
+0 to 15, or a time of zero or less, counts as no record, and the other bays keep theirs.
 
 - Proved: the stars are just those. A better run always replaces its bay's record, and no other run
   does, in that bay or another. Each tick adds one to the clock, from the first touch of the pedal
-  until the van is out, and the page doesn't finish a run before then.
+  until the van is out, and the page doesn't finish a run before then. Of the records that were
+  read, just the impossible ones count as none.
 - Only tested: that ticks keep pace with real time, that the page enters and saves each finished run
-  and no demo, and that two tabs keep each other's records.
+  and no demo, that one bay's damaged record doesn't stop the others being read, and that two tabs
+  keep each other's records.
 
 **A key that drives never restarts, pauses or mutes.**
 

@@ -5,7 +5,7 @@ import ./paint/effects { Effects }
 import ./rules/bays { Bay }
 import ./rules/demo
 import ./rules/run { Run }
-import ./rules/score { Records, inspect }
+import ./rules/score { Records, inspect, read_records }
 import ./rules/van { Controls, tick_seconds }
 import ./sound
 
@@ -16,7 +16,7 @@ pub var phase = Phase.choosing
 pub var run = Run(:learner)
 pub var effects = Effects()
 
-live saved = storage.slot("records", Records {})
+live saved = storage.slot("records", Records {}, from_text: read_records)
 pub live records = @saved.value
 
 // Whether the run that just finished beat an earlier one.

@@ -20,6 +20,9 @@ pub fn inspect(run: Run) -> Score {
   Score { missed: panel_count - run.body.clean_count(), ticks: run.ticks }
 }
 
+// What's saved may have been edited by hand.
+pub fn Score.is_possible(self) -> Bool { 0 <= @missed <= panel_count and @ticks > 0 }
+
 pub fn Score.stars(self, bay: Bay) -> Int {
   // No speed makes up for a dirty van.
   claim (result >= 2) == (@missed == 0)
@@ -44,16 +47,28 @@ pub fn Score.beats(self, other: Score) -> Bool {
 pub data Records { scores: Map<Text, Score> = Map() }
 pub Records is Json
 
+data UnreadRecords is Json { scores: Map<Text, json.RawJson> = Map() }
+
+// A score that can't be read, as with 1e30 missed, is left out so that the other bays keep theirs.
+pub fn read_records(text: Str) -> Records? {
+  var unread = try json.try_decode<UnreadRecords>(text)
+  unread.scores.retain((_, score) => json.try_decode<Score>(score.text()) is not none)
+  json.try_decode<Records>(json.encode(unread))
+}
+
 pub fn Records.best(self, bay: Bay) -> Score? {
   // A bay's record is what was saved for it, unless no run could have scored that.
   spec saved = @scores.get(bay.name)
   spec is_real = saved is some(score) and 0 <= score.missed <= 15 and score.ticks > 0
   claim result == if is_real { saved } else { none }
 
-  @scores.get(bay.name)
+  found = try @scores.get(bay.name)
+  if found.is_possible() { found } else { none }
 }
 
 pub fn Records.enter(edit self, bay: Bay, score: Score) {
+  require score.is_possible()
+
   claim @best(bay) == score or @best(bay) == (old self).best(bay)
   claim @best(bay) is some(kept) and not score.beats(kept)
 
