@@ -129,7 +129,8 @@ three. A bay's record is its cleanest run, and of those the fastest. A saved one
 
 The handling, the bounces, the brushes' kick and the controls are only tested, as is the fact
 that every bay can be washed spotless within its par. The tests run the sound's code, but nobody has
-listened to it. No test looks at how tire marks, flying suds, wheels or the duck are drawn.
+listened to it. Tire marks and flying suds are read back from the canvas. No test looks at how the
+wheels or the duck are drawn.
 
 Apart from the 5 cm and the mouths, none of these rules is left to a check at run time. A few indexes
 and sums are, and would panic if they failed. `stet check -v` lists them.
