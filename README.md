@@ -127,18 +127,25 @@ three. A bay's record is its cleanest run, and of those the fastest. A saved one
 - Proved: a key in the place of W, A, S or D is no command, whatever it types.
 - Only tested: which keys are, on seven layouts, and that each screen obeys them.
 
-The handling, the bounces, the brushes' kick and the controls are only tested, as is the fact
-that every bay can be washed spotless within its par. The tests run the sound's code, but nobody has
-listened to it. Tire marks and flying suds are read back from the canvas. No test looks at how the
-wheels or the duck are drawn.
+**Muting silences the game.**
+
+- Proved: while it's muted, a tick plays neither a note nor the engine and the spray.
+- Only tested: that M mutes it, and that what was already sounding stops. test/muting.py measures
+  what Chromium sends to the speakers, before M and for the rest of the run. Nobody has listened.
+
+The handling, the bounces, the brushes' kick, the controls and the inspection's layout are only
+tested, as is the fact that every bay can be washed spotless within its par. Tire marks and flying
+suds are read back from the canvas. No test looks at how the wheels or the duck are drawn.
 
 Apart from the 5 cm and the mouths, none of these rules is left to a check at run time. A few indexes
-and sums are, and would panic if they failed. `stet check -v` lists them.
+and sums are, as is that a finished run's score is a possible one, and they would panic if they
+failed. `stet check -v` lists them.
 
 ## The code
 
 In site/src, rules/ is the whole simulation and has no vars or views. paint/ draws the canvas, and
-views/ is the rest of the page. game.stet, input.stet and sound.stet hold the state.
+views/ is the rest of the page. game.stet, input.stet and sound.stet hold the state. The scripts in
+test/ drive Chromium themselves, since a page test can't change the keyboard's layout or hear sound.
 
 The demos in rules/demo.stet are key presses that a search found, and the search isn't kept here. A
 change to the handling or a layout needs new ones, and their test will say so. The same goes for

@@ -59,15 +59,15 @@ class Tab:
 
     def start_driving(self):
         self.call("Page.navigate", url=os.environ["URL"])
-        wait_until(lambda: self.shows(".start"))
+        wait_until(lambda: self.shows(".start"), "the menu shows")
         self.call("Runtime.evaluate", expression="document.querySelector('.start').click()", userGesture=True)
-        wait_until(lambda: self.shows(".dashboard"))
+        wait_until(lambda: self.shows(".dashboard"), "the run begins")
 
 
-def wait_until(condition):
+def wait_until(condition, event):
     deadline = time.monotonic() + PATIENCE_SECONDS
     while not condition():
-        assert time.monotonic() < deadline, "gave up waiting"
+        assert time.monotonic() < deadline, f"gave up waiting until {event}"
         time.sleep(0.02)
 
 

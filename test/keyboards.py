@@ -9,7 +9,7 @@ def has_started(tab):
 
 def nudge(tab):
     tab.key("keyDown", "ArrowUp", "ArrowUp")
-    wait_until(lambda: has_started(tab))
+    wait_until(lambda: has_started(tab), "the clock starts")
     tab.key("keyUp", "ArrowUp", "ArrowUp")
 
 
@@ -41,7 +41,7 @@ with open_tab() as tab:
 
     # Both, on the report.
     tab.key("keyDown", "ArrowUp", "ArrowUp")
-    wait_until(lambda: tab.shows(".inspection"))
+    wait_until(lambda: tab.shows(".inspection"), "the van gets out")
     tab.key("keyUp", "ArrowUp", "ArrowUp")
     tab.press("KeyS", "r")
     tab.press("KeyR", "p")

@@ -53,18 +53,25 @@ fn start_muffled(context: AudioContext, source: AudioScheduledSourceNode, cutoff
 
 // Call this after each tick that the player drives.
 pub fn follow(run: Run) {
-  if not @is_on { return }
-  Speakers { context, engine, hum, hiss } = @speakers else return
-  if run.ticks % 5 == 1 {
-    pitch = 40.0 + run.van.velocity.length() * 6.0 + run.van.spin.abs() * 12.0
-    engine.frequency.set_target_at_time(pitch, context.current_time, 0.05)
-    splashes = run.fans.sum(fan => fan.jets.count(jet => jet.panel is not none)) + run.rubs.size * 8
-    hum.gain.set_target_at_time(0.06, context.current_time, 0.05)
-    hiss.gain.set_target_at_time(F64(splashes) * 0.003, context.current_time, 0.05)
+  // A muted game plays nothing, whatever happens in the run.
+  claim if not old @is_on {
+    play_note never called and play_engine_and_spray never called
   }
 
+  if not @is_on { return }
+  Speakers { context, .. } = @speakers else return
+  if run.ticks % 5 == 1 { play_engine_and_spray(run) }
   if run.impact > 1.5 { play_note(context, 75, min(run.impact * 0.06, 0.4)) }
   if run.changed.first() is some(panel) { play_note(context, pitch_for(run, panel), 0.09) }
+}
+
+fn play_engine_and_spray(run: Run) {
+  Speakers { context, engine, hum, hiss } = @speakers else return
+  pitch = 40.0 + run.van.velocity.length() * 6.0 + run.van.spin.abs() * 12.0
+  engine.frequency.set_target_at_time(pitch, context.current_time, 0.05)
+  splashes = run.fans.sum(fan => fan.jets.count(jet => jet.panel is not none)) + run.rubs.size * 8
+  hum.gain.set_target_at_time(0.06, context.current_time, 0.05)
+  hiss.gain.set_target_at_time(F64(splashes) * 0.003, context.current_time, 0.05)
 }
 
 pub fn hush() {
