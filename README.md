@@ -66,8 +66,8 @@ two at once work twice as fast. More jets from one nozzle, or a second brush, ad
 frame and a gauge, which is filled by the meter's share of the way to -60. A screen reader finds it
 as a named meter. The panel keeps its stage's look, and a clean one with a warning still passes.
 
-- Proved: a warning is there just then and gives that share, and no panel is muddy again without
-  first having a warning at 59/60.
+- Proved: a warning is there just then and gives that share, and a dose of harm makes a panel muddy
+  again only if its warning is already at 59/60.
 - Only tested: that the strip draws those warnings and names them. They're read back after each move
   of two drives, and at the exit of two more.
 
@@ -106,9 +106,9 @@ mouth, where the jets start, so a panel that's pressed against it in their line 
 - Proved: a tick never takes a van that's clear of them more than 5 cm into one, and never gets a
   nozzle's mouth inside the van. Both are checked on every tick, and a move that fails is undone.
 - Only tested: the geometry that measures those 5 cm, which is compared with walking round the van
-  in generated tight spots, and that each bay starts the van clear. That a pressed panel gets wet is
-  tested in generated crashes. That a wedged van can be driven out is tested in just one place,
-  between the pillar and the soap in Back to Front.
+  in generated tight spots, and that each bay starts the van clear, with every mouth outside it.
+  That a pressed panel gets wet is tested in generated crashes. That a wedged van can be driven out
+  is tested in just one place, between the pillar and the soap in Back to Front.
 
 **Scores.** Three misses or fewer earn one star, a spotless van two, and a spotless one within par
 three. A bay's record is its cleanest run, and of those the fastest. A saved one with misses outside
@@ -141,6 +141,11 @@ Apart from the 5 cm and the mouths, none of these rules is left to a check at ru
 and sums are, as is that a finished run's score is a possible one, and they would panic if they
 failed. `stet check -v` lists them.
 
+## Open question
+
+- Water must never store up protection against mud. Does that mean only on a clean panel? Today it
+  does. On a scrubbed one, water is the next step, so 0.11 s of it still puts off mud for 1.15 s.
+
 ## The code
 
 In site/src, rules/ is the whole simulation and has no vars or views. paint/ draws the canvas, and
@@ -149,7 +154,8 @@ test/ drive Chromium themselves, since a page test can't change the keyboard's l
 
 The demos in rules/demo.stet are key presses that a search found, and the search isn't kept here. A
 change to the handling or a layout needs new ones, and their test will say so. The same goes for
-`botched_wash` in driver.tests, and for the drive to the pillar in run.tests.
+`botched_wash` in driver.tests, `into_the_mud` in strip.tests and the drive to the pillar in
+run.tests.
 
 The page uses Stet's look, icons and widgets/dialog. It leaves out widgets/shortcuts, which reports
 presses, since driving needs to know which keys are held and when they're let go.

@@ -219,7 +219,7 @@ pub proof fn water_is_no_shield(coat: Coat, water: Int, mud: Int) {
   time_for_harm(coat.soaked(:rinse, water), :mud, mud)
 }
 
-// No panel is lost without warning: on the tick before, its gauge was as full as it gets.
+// No panel is lost without warning: before the dose that does it, its gauge is as full as it gets.
 pub proof fn a_warning_comes_first(coat: Coat, treatment: Treatment) {
   require Int(coat.after(treatment).stage) < Int(coat.stage)
 
