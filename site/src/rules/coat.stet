@@ -262,6 +262,7 @@ proof fn soak(coat: Coat, treatment: Treatment, ticks: Int) {
   if is_needed(coat.stage, treatment) {
     time_for_a_step(coat, treatment, ticks)
   } else if is_mending(coat.stage, treatment) {
+    // Water moves a clean panel's meter, but leaves it clean.
     time_to_mend(coat, ticks)
   } else {
     // It isn't harmful either.
