@@ -13,8 +13,9 @@ def skip(reason):
 class Tab:
     """Speaks the DevTools protocol, in which each message is JSON and then a zero byte."""
 
-    def __init__(self, browser):
-        self.browser, self.unread, self.calls, self.session = browser, b"", 0, {}
+    def __init__(self, browser, address):
+        self.browser, self.address = browser, address
+        self.unread, self.calls, self.session = b"", 0, {}
         target = self.call("Target.createTarget", url="about:blank")
         self.session = self.call("Target.attachToTarget", flatten=True, **target)
         self.call("Page.enable")
@@ -58,7 +59,7 @@ class Tab:
         self.key("keyUp", code, key)
 
     def start_driving(self):
-        self.call("Page.navigate", url=os.environ["URL"])
+        self.call("Page.navigate", url=self.address)
         wait_until(lambda: self.shows(".start"), "the menu shows")
         self.call("Runtime.evaluate", expression="document.querySelector('.start').click()", userGesture=True)
         wait_until(lambda: self.shows(".dashboard"), "the run begins")
@@ -81,7 +82,7 @@ def open_tab():
     names = [os.environ.get("CHROME_PATH", "chromium"), "chromium-browser", "google-chrome"]
     program = next(filter(None, map(shutil.which, names)), None) or skip("Chromium wasn't found")
     site = functools.partial(Site, directory=os.environ["SITE"])
-    server = http.server.ThreadingHTTPServer(("127.0.0.1", int(os.environ["PORT"])), site)
+    server = http.server.ThreadingHTTPServer(("127.0.0.1", 0), site)
     threading.Thread(target=server.serve_forever, daemon=True).start()
     with tempfile.TemporaryDirectory(ignore_cleanup_errors=True) as profile:
         # Chromium reads the protocol from file 3 and answers on file 4. It quits when 3 is closed.
@@ -89,6 +90,6 @@ def open_tab():
         flags = ["--headless", "--no-sandbox", "--remote-debugging-pipe", f"--user-data-dir={profile}"]
         with subprocess.Popen(command + flags, stdin=subprocess.PIPE, stdout=subprocess.PIPE) as browser:
             try:
-                yield Tab(browser)
+                yield Tab(browser, f"http://127.0.0.1:{server.server_port}/")
             finally:
                 browser.terminate()
