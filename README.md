@@ -141,10 +141,41 @@ Apart from the 5 cm and the mouths, none of these rules is left to a check at ru
 and sums are, as is that a finished run's score is a possible one, and they would panic if they
 failed. `stet check -v` lists them.
 
-## Open question
+## My bays
 
-- Water must never store up protection against mud. Does that mean only on a clean panel? Today it
-  does. On a scrubbed one, water is the next step, so 0.11 s of it still puts off mud for 1.15 s.
+The browser keeps up to 12 bays of your own. A new one begins as an empty hall or as a copy of the
+chosen bay, and is kept once it's saved. Its name has 1 to 24 characters, counted as Unicode code
+points, and the editor drops spaces at either end.
+
+| A bay has | Within |
+|-|-|
+| Up to 24 pieces, and the van's start | A half-meter grid, from (0, 0) to (52, 24) |
+| Nozzles | An aim in whole degrees, clockwise from east. A spread of 30° to 90°. A reach of 4 to 14 m |
+| Brushes | A radius of 1.5 to 3 m |
+| Pillars | A radius of 0.5 to 2 m |
+| Walls | Ends at least 1 m apart |
+| The door's middle | 4 to 20 m down the east wall, on the grid |
+
+Reaches and radii go in steps of 5 cm. Pieces may overlap, and a nozzle whose mouth is buried throws
+nothing, so it neither lays lather nor sluices it.
+
+**No bay outside those limits is driven,** and nor is one whose van starts outside the hall, against
+its walls, or with a piece touching it or under it. Save is refused, a link gets a message, and a
+saved bay is left out while the others stay. A bay whose record alone is damaged stays, without it.
+
+**A record or a par belongs to the layout that it was earned in.** A bay is a draft, with no par and
+no Share, until it's washed spotless. Its par is then its best time, rounded up to a second. A bay
+from a link keeps its sender's par. Saving a changed layout clears both, after a warning if there's
+either to lose. Layouts are the same if their start, door and pieces are, in whatever order the
+pieces were added and whichever way round a wall was drawn. A run in a layout that another tab has
+since changed or deleted gets its report, and earns no record or par.
+
+**Nothing done to one bay, and no link, alters another.** Two tabs keep each other's bays. Saving an
+edit of a bay that another tab has deleted adds it again.
+
+**A link gives exactly the bay that was shared:** its name, layout and par. Opening it adds that bay
+and chooses it. If My bays has the layout already, it only chooses that bay, and otherwise it's
+refused if there are 12.
 
 ## The code
 
