@@ -35,6 +35,7 @@ pub fn draw_nozzle(pen: Pen, nozzle: Nozzle) {
 
 // The mist ends where the jets do, so whatever stops them casts a dry shadow.
 pub fn draw_spray(pen: Pen, nozzle: Nozzle, fan: Fan, time: F64) {
+  if fan.is_buried() { return }
   source = nozzle.position
   middle = source + toward(nozzle.aim.to_radians()) * nozzle.reach * 0.52
   label(pen, caption(fan.liquid), middle, 0.9, "rgb(255 255 255 / 0.6)")

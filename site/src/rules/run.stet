@@ -18,6 +18,9 @@ const sluicing_rate = 1.5
 // The jets that one nozzle is throwing now. The same ones wet the van and are drawn.
 pub data Fan { liquid: Liquid, jets: List<Jet> }
 
+// No jet gets anywhere from a mouth that's inside a solid.
+pub fn Fan.is_buried(self) -> Bool { @jets.all(jet => jet.length == 0.0) }
+
 pub type Run {
   pub readonly bay: Bay,
   pub readonly layout: Layout,
@@ -276,6 +279,7 @@ fn Run.spread_lather(edit self) {
   }
 
   for fan in @fans {
+    if fan.is_buried() { continue }
     rate = if fan.liquid == :soap { pooling_rate } else { -sluicing_rate }
 
     // A jet falls along its length, on one spot after another.

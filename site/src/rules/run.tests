@@ -366,3 +366,21 @@ test "a brush scrubs the panels that lean on it, and kicks the van off" {
   stand(edit run, 1)
   expect run.rubs.is_empty()
 }
+
+test "a nozzle whose mouth is buried throws nothing, and leaves the floor as it is" {
+  nozzle = Nozzle { liquid: each(Liquid.all), position: xy(10.5, 4.5), aim: 90 }
+  hall = Layout { ..empty_hall, nozzles: [nozzle] }
+  wall = Solid { spine: Segment { from: xy(8, 4.5), to: xy(12, 4.5) }, radius: 0.35 }
+  neighbor = Nozzle { liquid: :water, position: xy(11, 4.5), aim: 0, reach: 0.1 }
+  layout = each(
+    Layout { ..hall, obstacles: [wall] },
+    Layout { ..hall, obstacles: [pillar(xy(10.5, 4), 1.0)] },
+    Layout { ..hall, brushes: [Brush { center: xy(9, 4.5), turning: :clockwise }] },
+    Layout { ..hall, nozzles: [nozzle, neighbor] },
+  )
+
+  var run = Run.laid_out(:learner, layout)
+  run.floor.add_lather(nozzle.position, 0.5)
+  stand(edit run, 45)
+  expect run.fans[0].is_buried() and lather(run).is_near(0.49, 1e-9)
+}
