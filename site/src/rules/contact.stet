@@ -33,9 +33,21 @@ fn deepest_point(van: Pose, solid: Solid) -> Vector {
   points.min_by(point => solid.distance_to(point)) else panic("the van has corners")
 }
 
+// Whether some of a solid's spine is under the van. The van is convex, so any other spine is wholly
+// beyond one panel, or has all of the van to one side.
+pub fn is_astride(van: Pose, solid: Solid) -> Bool {
+  if solid.distance_to(van.position) > van_radius { return false }
+
+  Segment { from, to } = solid.spine
+  edges = Panel.all.map(panel => panel.edge(van))
+  not (edges.any(edge => edge.faces(from) and edge.faces(to))
+    or edges.all(edge => solid.spine.faces(edge.from))
+    or edges.all(edge => Segment { from: to, to: from }.faces(edge.from)))
+}
+
 pub fn is_clear_of(van: Pose, solid: Solid) -> Bool {
   solid.distance_to(van.position) > van_radius
-    or solid.distance_to(deepest_point(van, solid)) >= -most_overlap
+    or (solid.distance_to(deepest_point(van, solid)) >= -most_overlap and not is_astride(van, solid))
 }
 
 // Moves the van out of a solid, and returns the speed at which it hit.

@@ -2,7 +2,7 @@
 import ./bays { Bay, Layout }
 import ./bodywork { Bodywork }
 import ./coat { Coat, Treatment }
-import ./contact { Brush, bounce_off, is_clear_of, shaft_radius }
+import ./contact { Brush, bounce_off, is_astride, is_clear_of, shaft_radius }
 import ./floor { Floor }
 import ./panels { Panel }
 import ./shapes { Solid, pillar }
@@ -215,8 +215,16 @@ fn Run.move_van(edit self, controls: Controls) {
   @impact = 0.0
   for solid in @stops_van { @impact += bounce_off(edit @van, solid) }
 
+  if @is_van_clear() and @are_mouths_outside() { return }
+
   // In a tight spot, one solid bounces the van into another. It has no room to move, so it stays.
-  if not (@is_van_clear() and @are_mouths_outside()) { @van = Van { ..@van, position, heading } }
+  // If brushes have flung it past a solid's middle, it's too late to bounce, so it stops dead.
+  pose = @van.pose()
+  if @stops_van.any(solid => is_astride(pose, solid)) {
+    @van = Van { position, heading, wheel_angle: @van.wheel_angle }
+  } else {
+    @van = Van { ..@van, position, heading }
+  }
 }
 
 fn Run.aim_nozzles(edit self) {

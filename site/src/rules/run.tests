@@ -384,3 +384,48 @@ test "a nozzle whose mouth is buried throws nothing, and leaves the floor as it 
   stand(edit run, 45)
   expect run.fans[0].is_buried() and lather(run).is_near(0.49, 1e-9)
 }
+
+// Two rows of eleven brushes, which fling the van east far faster than it can be driven.
+fn catapult() -> List<Brush> {
+  List.filled_by(11, i => 20.0 + F64(i)).flat_map(x => [
+    Brush { center: xy(x, 10.5), turning: :counterclockwise },
+    Brush { center: xy(x, 14), turning: :clockwise },
+  ])
+}
+
+test "brushes can't fling the van through a wall, or leave it astride a shaft" {
+  set_time_limit(2m)
+  spine = Segment { from: xy(32, 0), to: xy(34, 24) }
+  wall = Solid { spine, radius: 0.35 }
+  layout = Layout { ..empty_hall, start: xy(4, 12), brushes: catapult(), obstacles: [wall] }
+  var run = Run.laid_out(:learner, layout), fastest = 0.0
+  moves = "wwwwwwwwwwwwwwwwxxEE"
+  for tick in 0..moves.size * demo.ticks_a_move {
+    run.move_van(demo.controls_for(moves[tick / demo.ticks_a_move]))
+    fastest = max(fastest, run.van.velocity.length())
+    for solid in run.stops_van { expect_no_overlap(run.van, solid) }
+    expect not Panel.all.any(panel => spine.faces(run.van.pose().to_world(panel.corner())))
+  }
+
+  expect fastest > 30.0
+}
+
+test "a wall at any angle stops a van at any speed up to 100 m/s" (crash: Crash) {
+  set_time_limit(2m)
+  along = toward((F64(crash.bearing) * 3.6).to_radians())
+  spine = Segment { from: xy(26, 12) - along * 11.0, to: xy(26, 12) + along * 11.0 }
+  wall = Solid { spine, radius: 0.35 }
+  var run = Run.laid_out(:learner, Layout { ..empty_hall, obstacles: [wall] })
+  run.van = Van {
+    position: spine.middle() + spine.normal() * 3.6,
+    heading: (F64(crash.heading) * 3.6).to_radians(),
+    velocity: spine.normal() * -F64(crash.speed),
+    spin: F64(crash.spin) / 2.0 - 25.0,
+  }
+
+  for _ in 0..15 {
+    run.move_van(crash.controls)
+    expect_no_overlap(run.van, wall)
+    expect spine.faces(run.van.position)
+  }
+}
