@@ -1,4 +1,5 @@
 // What happens when the van touches a wall, a pillar or a brush.
+import json { Json }
 import ./panels { Panel }
 import ./shapes { Segment, Solid, pillar }
 import ./van { Van, tick_seconds }
@@ -50,6 +51,11 @@ pub fn is_clear_of(van: Pose, solid: Solid) -> Bool {
     or (solid.distance_to(deepest_point(van, solid)) >= -most_overlap and not is_astride(van, solid))
 }
 
+// The two don't so much as touch. The slack stops rounding from parting two that just meet.
+pub fn is_apart_from(van: Pose, solid: Solid) -> Bool {
+  solid.distance_to(deepest_point(van, solid)) > 1e-9 and not is_astride(van, solid)
+}
+
 // Moves the van out of a solid, and returns the speed at which it hit.
 pub fn bounce_off(edit van: Van, solid: Solid) -> F64 {
   if solid.distance_to(van.position) > van_radius { return 0.0 }
@@ -68,6 +74,7 @@ pub table Turning  | sign: F64 {
   clockwise        | 1.0
   counterclockwise | -1.0
 }
+pub Turning is Json
 
 // Soft bristles on a hard shaft.
 pub data Brush { center: Vector, turning: Turning, radius: F64 = 2.0 }

@@ -1,4 +1,5 @@
 // A nozzle throws a fan of jets, and each jet stops at the first thing that it meets.
+import json { Json }
 import ./coat { Treatment }
 import ./panels { Panel }
 import ./shapes { Ray, Segment, Solid, pillar }
@@ -11,6 +12,7 @@ pub table Liquid | treatment: Treatment {
   water          | :rinse
   mud            | :mud
 }
+pub Liquid is Json
 
 // `aim` is the middle of the fan and `spread` is its whole width, both in degrees.
 pub data Nozzle { liquid: Liquid, position: Vector, aim: F64, spread: F64 = 56.0, reach: F64 = 8.0 }
