@@ -33,7 +33,7 @@ fn press_key(event: KeyEvent) {
   } else if pressed is some(command) {
     match command {
       :mute => sound.toggle()
-      :restart => game.start(game.run.bay)
+      :restart => game.start(game.bay)
       :pause | :escape => game.pause()
     }
   }
@@ -56,6 +56,6 @@ view Page() {
     </div>
     <Strip/>
     if game.phase == :paused { <PauseDialog/> }
-    if game.phase == :finished { <Inspection run={game.run}/> }
+    if game.phase == :finished { <Inspection run={game.run} bay={game.bay}/> }
   </main>
 }

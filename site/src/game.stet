@@ -13,6 +13,7 @@ import ./sound
 pub type Phase = choosing | driving | paused | finished
 
 pub var phase = Phase.choosing
+pub var bay = Bay.learner
 pub var run = Run(:learner)
 pub var effects = Effects()
 
@@ -33,6 +34,7 @@ pub fn start(bay: Bay) {
 }
 
 fn begin(bay: Bay, first_phase: Phase) {
+  @bay = bay
   @run = Run(bay)
   @effects = Effects()
   @phase = first_phase
@@ -68,8 +70,8 @@ fn tick(controls: Controls) {
 }
 
 fn tick_demo() {
-  tick(demo.controls_at(@run.bay, @run.ticks))
-  if @run.is_over() { choose(@run.bay) }
+  tick(demo.controls_at(@bay, @run.ticks))
+  if @run.is_over() { choose(@bay) }
 }
 
 fn tick_player() {
@@ -82,11 +84,11 @@ fn finish() {
   // A van is inspected and recorded only once it's out.
   proved require @run.is_over()
 
-  (bay, verdict) = (@run.bay, inspect(@run))
+  (driven, verdict) = (@bay, inspect(@run))
   @phase = :finished
   sound.hush()
-  @is_new_best = @records.best(bay) is some(best) and verdict.beats(best)
-  @saved.change(it => it.enter(bay, verdict))
+  @is_new_best = @records.best(driven) is some(best) and verdict.beats(best)
+  @saved.change(it => it.enter(driven, verdict))
 }
 
 // A key that's let go in another window is never reported, so leaving the page pauses the run.

@@ -24,7 +24,9 @@ pub data Layout {
   obstacles: List<Solid> = [],
 }
 
-pub fn wall(from: Vector, to: Vector) -> Solid { Solid { spine: Segment { from, to }, radius: 0.35 } }
+pub fn wall(from: Vector, to: Vector) -> Solid {
+  Solid { spine: Segment { from, to }, radius: 0.35 }
+}
 
 // The hall's own walls, and whatever stands inside them.
 pub fn Layout.walls(self) -> List<Solid> {

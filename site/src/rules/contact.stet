@@ -48,7 +48,8 @@ pub fn is_astride(van: Pose, solid: Solid) -> Bool {
 
 pub fn is_clear_of(van: Pose, solid: Solid) -> Bool {
   solid.distance_to(van.position) > van_radius
-    or (solid.distance_to(deepest_point(van, solid)) >= -most_overlap and not is_astride(van, solid))
+    or (solid.distance_to(deepest_point(van, solid)) >= -most_overlap
+      and not is_astride(van, solid))
 }
 
 // The two don't so much as touch. The slack stops rounding from parting two that just meet.
@@ -74,6 +75,7 @@ pub table Turning  | sign: F64 {
   clockwise        | 1.0
   counterclockwise | -1.0
 }
+
 pub Turning is Json
 
 // Soft bristles on a hard shaft.

@@ -5,6 +5,7 @@ import ./coat { Coat, Treatment }
 import ./contact { Brush, bounce_off, is_astride, is_clear_of, shaft_radius }
 import ./floor { Floor }
 import ./panels { Panel }
+import ./plan { Design }
 import ./shapes { Solid, pillar }
 import ./spray { Jet, Liquid, Nozzle }
 import ./van { Controls, Grip, Van, axle_offset, tick_seconds, ticks_a_second }
@@ -22,7 +23,6 @@ pub data Fan { liquid: Liquid, jets: List<Jet> }
 pub fn Fan.is_buried(self) -> Bool { @jets.all(jet => jet.length == 0.0) }
 
 pub type Run {
-  pub readonly bay: Bay,
   pub readonly layout: Layout,
   pub readonly van: Van,
   pub readonly body: Bodywork = Bodywork(),
@@ -102,17 +102,25 @@ spec fn doses_for(panel: Panel, pose: Pose, fans: [Fan], brushes: [Brush]) -> [T
 }
 
 pub fn Run.new(bay: Bay) -> Run {
-  claim result.bay == bay and identical(result.layout, bay.layout())
+  claim identical(result.layout, bay.layout())
   claim result.ticks == 0 and result.is_aimed()
   claim every panel: Panel { identical(result.body.coat(panel), Coat()) }
 
-  Run.laid_out(bay, bay.layout())
+  Run.laid_out(bay.layout())
 }
 
-fn Run.laid_out(bay: Bay, take layout: Layout) -> Run {
+// This and `new` are the only ways to begin a run, so no other layout is ever driven.
+pub fn Run.in_design(design: Design) -> Run {
+  claim identical(result.layout, design.layout())
+  claim result.ticks == 0 and result.is_aimed()
+  claim every panel: Panel { identical(result.body.coat(panel), Coat()) }
+
+  Run.laid_out(design.layout())
+}
+
+fn Run.laid_out(take layout: Layout) -> Run {
   fixed = layout.walls() + layout.nozzles.map(nozzle => nozzle.post())
   var run = Run {
-    bay,
     van: Van { position: layout.start },
     stops_van: fixed
       + layout.brushes.map(brush => brush.shaft())
@@ -160,7 +168,7 @@ pub fn Run.tick(edit self, controls: Controls) {
     identical(self, old self)
   }
 
-  claim @bay == old @bay and identical(@layout, old @layout)
+  claim identical(@layout, old @layout)
 
   // No driving forces the van into a wall, a pillar, a nozzle or a brush's shaft.
   claim if (old self).is_van_clear() { @is_van_clear() }

@@ -1,5 +1,6 @@
 import ./coat { Stage }
 import ./demo
+import ./plan { Piece, Plan, empty_plan, place, plan_of, with_piece }
 import ./shapes { Segment }
 import ./vector { toward }
 
@@ -130,7 +131,7 @@ test "a bay's own pillars and walls shelter the van" {
 const empty_hall = Layout { start: xy(20, 12), exit: xy(52, 12), nozzles: [], brushes: [] }
 
 fn parked_among(nozzles: [Nozzle], brushes: [Brush]) -> Run {
-  Run.laid_out(:learner, Layout { ..empty_hall, nozzles, brushes })
+  Run.laid_out(Layout { ..empty_hall, nozzles, brushes })
 }
 
 type Percent = Int where 0 <= it <= 100
@@ -167,7 +168,7 @@ test "a tight spot holds the van, however it twists" (sides: [Neighbor; 2], move
   set_time_limit(2m)
   obstacles = [sides[0].solid(-1.0), sides[1].solid(1.0)]
   for steering in [-1, 1] {
-    var run = Run.laid_out(:learner, Layout { ..empty_hall, obstacles })
+    var run = Run.laid_out(Layout { ..empty_hall, obstacles })
     for controls in [Controls { pedal: 1, steering, handbrake: true }, moves[0], moves[1]] {
       for tick in 1..=150 {
         run.move_van(controls)
@@ -297,7 +298,7 @@ test "the van can't drive through a post, a brush's shaft or a wall, but can thr
     (empty_hall, 52.0),
   )
 
-  var run = Run.laid_out(:learner, layout)
+  var run = Run.laid_out(layout)
   for _ in 0..600 {
     if run.impact == 0.0 { run.tick(Controls { pedal: 1 }) }
   }
@@ -329,7 +330,7 @@ test "a van drips while it's soaped or scrubbed, and at no other stage" {
 test "soap pools under its jets, and not in their shadow" {
   wall = Solid { spine: Segment { from: xy(0, 8.5), to: xy(40, 8.5) }, radius: 0.35 }
   nozzle = Nozzle { liquid: :soap, position: xy(10.5, 4), aim: 90 }
-  var run = Run.laid_out(:learner, Layout { ..empty_hall, nozzles: [nozzle], obstacles: [wall] })
+  var run = Run.laid_out(Layout { ..empty_hall, nozzles: [nozzle], obstacles: [wall] })
   stand(edit run, 100)
   expect run.floor.grip_at(xy(10.5, 5.5)) < 0.9 and run.floor.grip_at(xy(10.5, 7.5)) < 1.0
   expect run.floor.tiles[9 * 52..].all(tile => tile == 0.0)
@@ -379,7 +380,7 @@ test "a nozzle whose mouth is buried throws nothing, and leaves the floor as it 
     Layout { ..hall, nozzles: [nozzle, neighbor] },
   )
 
-  var run = Run.laid_out(:learner, layout)
+  var run = Run.laid_out(layout)
   run.floor.add_lather(nozzle.position, 0.5)
   stand(edit run, 45)
   expect run.fans[0].is_buried() and lather(run).is_near(0.49, 1e-9)
@@ -398,7 +399,7 @@ test "brushes can't fling the van through a wall, or leave it astride a shaft" {
   spine = Segment { from: xy(32, 0), to: xy(34, 24) }
   wall = Solid { spine, radius: 0.35 }
   layout = Layout { ..empty_hall, start: xy(4, 12), brushes: catapult(), obstacles: [wall] }
-  var run = Run.laid_out(:learner, layout), fastest = 0.0
+  var run = Run.laid_out(layout), fastest = 0.0
   moves = "wwwwwwwwwwwwwwwwxxEE"
   for tick in 0..moves.size * demo.ticks_a_move {
     run.move_van(demo.controls_for(moves[tick / demo.ticks_a_move]))
@@ -415,7 +416,7 @@ test "a wall at any angle stops a van at any speed up to 100 m/s" (crash: Crash)
   along = toward((F64(crash.bearing) * 3.6).to_radians())
   spine = Segment { from: xy(26, 12) - along * 11.0, to: xy(26, 12) + along * 11.0 }
   wall = Solid { spine, radius: 0.35 }
-  var run = Run.laid_out(:learner, Layout { ..empty_hall, obstacles: [wall] })
+  var run = Run.laid_out(Layout { ..empty_hall, obstacles: [wall] })
   run.van = Van {
     position: spine.middle() + spine.normal() * 3.6,
     heading: (F64(crash.heading) * 3.6).to_radians(),
@@ -427,5 +428,50 @@ test "a wall at any angle stops a van at any speed up to 100 m/s" (crash: Crash)
     run.move_van(crash.controls)
     expect_no_overlap(run.van, wall)
     expect spine.faces(run.van.position)
+  }
+}
+
+fn straight_through(design: Design) -> Run {
+  var run = Run.in_design(design)
+  for _ in 0..700 { run.tick(Controls { pedal: 1 }) }
+  expect run.is_over()
+  run
+}
+
+test "an empty hall washes nothing" {
+  run = straight_through(empty_plan)
+  expect (run.body.missed().size, run.ticks) == (15, 617)
+}
+
+test "a wall before Learner Lane's upper soap, or a pillar on it, leaves the left side muddy" {
+  piece = each(Piece.wall(place(8, 8), place(18, 8)), Piece.pillar(place(13, 6), 20))
+  run = straight_through(with_piece(plan_of(:learner), piece))
+  expect (run.body.missed().size, run.ticks) == (9, 631)
+  expect Panel.all.filter(panel => run.body.stage(panel) == :muddy)
+    == [:left_headlight] + Panel.all.filter(panel => panel.side == :left)
+  expect Panel.all.filter(panel => run.body.stage(panel).is_soapy())
+    == [:grille, :left_back_door, :right_back_door]
+}
+
+test "in any bay that can be saved, the van starts clear and stays in the hall" (
+  plan: Plan,
+  moves: [Controls; 4],
+) {
+  set_time_limit(2m)
+
+  // Few generated plans have no fault, so the pieces that are at fault are left out.
+  start = if plan.faults().has(:van_outside) { place(26, 12) } else { plan.start }
+  bare = Plan { ..plan, start, pieces: [] }
+  pieces = plan.pieces.filter(piece => with_piece(bare, piece).faults().is_empty())
+  var run = Run.in_design(Plan { ..bare, pieces })
+  expect run.is_van_clear() and run.are_mouths_outside()
+  for controls in moves {
+    for tick in 0..100 {
+      if run.is_over() { return }
+      run.move_van(if tick < 50 { Controls { pedal: 1 } } else { controls })
+    }
+
+    for solid in run.stops_van { expect_no_overlap(run.van, solid) }
+    expect run.van.position.x > 0.0 and 0.0 < run.van.position.y < 24.0
   }
 }

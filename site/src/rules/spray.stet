@@ -12,6 +12,7 @@ pub table Liquid | treatment: Treatment {
   water          | :rinse
   mud            | :mud
 }
+
 pub Liquid is Json
 
 // `aim` is the middle of the fan and `spread` is its whole width, both in degrees.

@@ -19,12 +19,12 @@ pub view Menu() {
     <div class="bays" role="group" aria-label="Bays">
       for bay in Bay.all { <BayButton bay={bay}/> }
     </div>
-    <button class="primary start" autofocus on.click={game.start(game.run.bay)}>"Drive"</button>
+    <button class="primary start" autofocus on.click={game.start(game.bay)}>"Drive"</button>
   </header>
 }
 
 view BayButton(bay: Bay) {
-  <button class="plain" aria-pressed={bay == game.run.bay} on.click={game.choose(bay)}>
+  <button class="plain" aria-pressed={bay == game.bay} on.click={game.choose(bay)}>
     <strong>{bay.title}</strong>
     if game.records.best(bay) is some(best) {
       <Stars count={best.stars(bay)}/>
@@ -39,9 +39,9 @@ view BayButton(bay: Bay) {
 
 pub view Dashboard() {
   <header class="dashboard">
-    <h1>{game.run.bay.title}</h1>
+    <h1>{game.bay.title}</h1>
     <p>
-      <b role="timer">{clock_text(game.run.ticks)}</b> <small>"par {game.run.bay.par} s"</small>
+      <b role="timer">{clock_text(game.run.ticks)}</b> <small>"par {game.bay.par} s"</small>
     </p>
     <p class="tally"><b>"{game.run.body.clean_count()}/{panel_count}"</b> <small>"clean"</small></p>
     <div class="tools">
@@ -52,7 +52,7 @@ pub view Dashboard() {
       >
         <Icon name={if sound.is_on { icons.volume_2 } else { icons.volume_x }}/>
       </button>
-      <button class="ghost icon" aria-label="Restart" on.click={game.start(game.run.bay)}>
+      <button class="ghost icon" aria-label="Restart" on.click={game.start(game.bay)}>
         <Icon name={icons.rotate_ccw}/>
       </button>
       <button class="ghost icon" aria-label="Pause" on.click={game.pause()}>
@@ -69,7 +69,7 @@ pub view PauseDialog() {
     on.close={game.resume()}
     on.keydown={match input.fresh_press(event) {
       some(:pause) => game.resume()
-      some(:restart) => game.start(game.run.bay)
+      some(:restart) => game.start(game.bay)
       some(:mute) => sound.toggle()
       else => return
     }}
@@ -77,7 +77,7 @@ pub view PauseDialog() {
     <h2>"Paused"</h2>
     <Briefing/>
     <footer>
-      <button on.click={game.choose(game.run.bay)}>"All bays"</button>
+      <button on.click={game.choose(game.bay)}>"All bays"</button>
       <button class="primary" autofocus on.click={game.resume()}>"Keep driving"</button>
     </footer>
   </dialog.Dialog>

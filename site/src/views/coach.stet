@@ -20,9 +20,9 @@ pub view Coach() {
   <p class="coach" class.done={game.run.body.missed().is_empty()}>
     if game.phase == :choosing {
       <b>"Demo: "</b>
-      {game.run.bay.hint}
+      {game.bay.hint}
     } else if game.run.ticks == 0 {
-      {game.run.bay.hint}
+      {game.bay.hint}
     } else {
       {advice(game.run.body)}
     }

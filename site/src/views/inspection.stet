@@ -27,10 +27,10 @@ fn advice(stars: Int, bay: Bay) -> Text {
   }
 }
 
-pub view Inspection(run: Run) {
+pub view Inspection(run: Run, bay: Bay) {
   live verdict = inspect(run)
-  live stars = @verdict.stars(run.bay)
-  live next_bay = if @stars > 0 { Bay.all.get(Int(run.bay) + 1) } else { none }
+  live stars = @verdict.stars(bay)
+  live next_bay = if @stars > 0 { Bay.all.get(Int(bay) + 1) } else { none }
   var is_just_up = true
 
   // The buttons come up where a thumb may still be driving, so at first they take no taps.
@@ -42,13 +42,13 @@ pub view Inspection(run: Run) {
   <dialog.AlertDialog
     class="inspection"
     aria-label="Exit inspection"
-    on.close={game.choose(run.bay)}
-    on.keydown={if input.fresh_press(event) == :restart { game.start(run.bay) }}
+    on.close={game.choose(bay)}
+    on.keydown={if input.fresh_press(event) == :restart { game.start(bay) }}
   >
     <div class="findings">
       // The focus starts here and not on a button, which a late tap of the handbrake would press.
       <div class="verdict" tabindex="-1" autofocus>
-        <small>"Exit inspection · {run.bay.title}"</small>
+        <small>"Exit inspection · {bay.title}"</small>
         <Stars count={@stars}/>
         <h2>
           if @verdict.missed == 0 {
@@ -58,7 +58,7 @@ pub view Inspection(run: Run) {
           }
         </h2>
         <strong>{clock_text(@verdict.ticks)}</strong>
-        <p>{advice(@stars, run.bay)}</p>
+        <p>{advice(@stars, bay)}</p>
         if game.is_new_best { <span class="badge success">"New best"</span> }
       </div>
       if @verdict.missed == 0 {
@@ -70,10 +70,10 @@ pub view Inspection(run: Run) {
       }
     </div>
     <footer class.just-up={@is_just_up}>
-      <button on.click={game.choose(run.bay)}>"All bays"</button>
-      <button class.primary={@next_bay is none} on.click={game.start(run.bay)}>"Wash again"</button>
-      if @next_bay is some(bay) {
-        <button class="primary" on.click={game.start(bay)}>"Next bay"</button>
+      <button on.click={game.choose(bay)}>"All bays"</button>
+      <button class.primary={@next_bay is none} on.click={game.start(bay)}>"Wash again"</button>
+      if @next_bay is some(next) {
+        <button class="primary" on.click={game.start(next)}>"Next bay"</button>
       }
     </footer>
   </dialog.AlertDialog>
