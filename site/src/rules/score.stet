@@ -23,15 +23,19 @@ pub fn inspect(run: Run) -> Score {
 // What's saved may have been edited by hand.
 pub fn Score.is_possible(self) -> Bool { 0 <= @missed <= panel_count and @ticks > 0 }
 
-pub fn Score.stars(self, bay: Bay) -> Int {
+// The time, rounded up.
+pub fn Score.whole_seconds(self) -> Int { @ticks.ceil_div(ticks_a_second) }
+
+// A draft has no par.
+pub fn Score.stars(self, par: Int?) -> Int {
   // No speed makes up for a dirty van.
   claim (result >= 2) == (@missed == 0)
 
   claim 0 <= result <= 3 and (result >= 1) == (@missed <= 3)
-  claim (result == 3) == (@missed == 0 and @ticks <= bay.par * 100)
+  claim (result == 3) == (@missed == 0 and par is some(seconds) and @ticks <= seconds * 100)
 
   if @missed == 0 {
-    if @ticks <= bay.par * ticks_a_second { 3 } else { 2 }
+    if par is some(seconds) and @whole_seconds() <= seconds { 3 } else { 2 }
   } else {
     if @missed <= misses_for_a_star { 1 } else { 0 }
   }
@@ -85,8 +89,8 @@ pub fn Records.enter(edit self, bay: Bay, score: Score) {
 }
 
 // A new best never costs a star.
-pub proof fn a_better_score_keeps_its_stars(better: Score, worse: Score, bay: Bay) {
+pub proof fn a_better_score_keeps_its_stars(better: Score, worse: Score, par: Int?) {
   require better.missed >= 0, better.beats(worse)
 
-  claim better.stars(bay) >= worse.stars(bay)
+  claim better.stars(par) >= worse.stars(par)
 }

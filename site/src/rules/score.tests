@@ -1,9 +1,13 @@
 test "the stars go by what was missed, and then by the bay's par" {
-  expect Score { missed: 4, ticks: 500 }.stars(:learner) == 0
-  expect Score { missed: 3, ticks: 500 }.stars(:learner) == 1
-  expect Score { missed: 0, ticks: 2001 }.stars(:learner) == 2
-  expect Score { missed: 0, ticks: 2000 }.stars(:learner) == 3
-  expect Score { missed: 0, ticks: 2001 }.stars(:lopsided) == 3
+  expect Score { missed: 4, ticks: 500 }.stars(Bay.learner.par) == 0
+  expect Score { missed: 3, ticks: 500 }.stars(Bay.learner.par) == 1
+  expect Score { missed: 0, ticks: 2001 }.stars(Bay.learner.par) == 2
+  expect Score { missed: 0, ticks: 2000 }.stars(Bay.learner.par) == 3
+  expect Score { missed: 0, ticks: 2001 }.stars(Bay.lopsided.par) == 3
+  expect Score { missed: 0, ticks: 700 }.stars(7) == 3
+  expect Score { missed: 0, ticks: 701 }.stars(7) == 2
+  expect Score { missed: 0, ticks: 701 }.stars(Int.max_value()) == 3
+  expect Score { missed: 0, ticks: 1 }.stars(none) == 2
 }
 
 test "each bay keeps its cleanest run, and of those the fastest" {

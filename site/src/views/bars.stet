@@ -27,7 +27,7 @@ view BayButton(bay: Bay) {
   <button class="plain" aria-pressed={bay == game.bay} on.click={game.choose(bay)}>
     <strong>{bay.title}</strong>
     if game.records.best(bay) is some(best) {
-      <Stars count={best.stars(bay)}/>
+      <Stars count={best.stars(bay.par)}/>
       outcome = if best.missed == 0 { "Spotless" } else { "{best.missed} missed" }
       <small>"{outcome} in {clock_text(best.ticks)}"</small>
     } else {

@@ -29,7 +29,7 @@ fn advice(stars: Int, bay: Bay) -> Text {
 
 pub view Inspection(run: Run, bay: Bay) {
   live verdict = inspect(run)
-  live stars = @verdict.stars(bay)
+  live stars = @verdict.stars(bay.par)
   live next_bay = if @stars > 0 { Bay.all.get(Int(bay) + 1) } else { none }
   var is_just_up = true
 
