@@ -31,7 +31,7 @@ h1, h2 { margin: 0; font-style: italic; font-weight: 900; letter-spacing: -0.03e
 
 .menu {
   display: grid;
-  grid-template-columns: 1fr auto;
+  grid-template-columns: minmax(0, 1fr) auto;
   gap: 0.6rem 0.75rem;
   width: min(100%, 76rem);
   margin-inline: auto;
@@ -41,10 +41,10 @@ h1, h2 { margin: 0; font-style: italic; font-weight: 900; letter-spacing: -0.03e
 .menu h1 { font-size: clamp(1.6rem, 3.2vw, 2.3rem); color: var(--water) }
 .menu h1 span { color: var(--soap) }
 .menu p { margin: 0; color: var(--mist) }
-.menu .start { height: auto; padding: 0.6rem 2.75rem; font-size: 1.4rem; font-style: italic; font-weight: 900 }
+.menu .start { grid-area: 2 / 2; height: auto; padding: 0.6rem 2.75rem; font-size: 1.4rem; font-style: italic; font-weight: 900 }
 
 .bays { display: grid; grid-template-columns: repeat(4, 1fr); gap: 0.5rem }
-.bays button {
+.bay {
   display: grid;
   grid-template-columns: 1fr auto;
   gap: 0;
@@ -54,9 +54,25 @@ h1, h2 { margin: 0; font-style: italic; font-weight: 900; letter-spacing: -0.03e
   border-radius: var(--radius);
   background: var(--slate);
 }
-.bays small { grid-column: 1 / -1; color: var(--mist) }
-.bays button:hover { border-color: var(--mist) }
-.bays button[aria-pressed="true"] { border-color: var(--water); background: #17405e }
+.bay small { grid-column: 1 / -1; color: var(--mist) }
+.bay:hover { border-color: var(--mist) }
+.bay[aria-pressed="true"] { border-color: var(--water); background: #17405e }
+
+.mine-bar, .mine { grid-column: 1 / -1 }
+.mine-bar { display: flex; align-items: center; gap: 0.5rem 1rem }
+.mine-bar h2 { font-size: 1.15rem; white-space: nowrap; color: var(--soap) }
+.mine-bar h2 small { font: 400 0.8rem var(--font-sans); letter-spacing: 0; color: var(--mist) }
+
+/* One row that scrolls, unless there's room for more. */
+.mine { display: flex; gap: 0.5rem; overflow-x: auto; margin: -0.25rem; padding: 0.25rem; scroll-padding: 2rem; scrollbar-width: thin }
+.mine .bay { flex: none; width: auto; min-width: 8.5rem; max-width: 100%; column-gap: 0.75rem }
+.mine :is(strong, small) { overflow: hidden; text-overflow: ellipsis; white-space: nowrap }
+.mine small { font-size: 0.75rem }
+.mine em { font-style: normal; font-weight: 700; color: var(--brush) }
+
+@media (width >= 65rem) and (height >= 45rem) {
+  .mine { flex-wrap: wrap }
+}
 
 /* The dashboard */
 
@@ -125,6 +141,7 @@ dialog.inspection { display: flex; flex-direction: column; gap: 0; width: min(46
 .verdict :is(h2, strong, .stars) { font-size: clamp(1.3rem, 4vw, 2.1rem); line-height: 1.15 }
 .verdict small { font-weight: 700; letter-spacing: 0.1em; text-transform: uppercase; color: var(--soap) }
 .verdict p { margin: 0; color: var(--mist) }
+.verdict p.unrecorded { grid-column: 1 / -1; justify-self: start; color: var(--brush) }
 
 .photos { display: flex; flex-wrap: wrap; justify-content: center; gap: 0.7rem; margin-block: 1.25rem }
 .photo {
@@ -212,7 +229,9 @@ dialog.inspection { display: flex; flex-direction: column; gap: 0; width: min(46
 }
 
 @media (width < 40rem) {
-  .menu { grid-template-columns: 1fr; padding-inline: 0.75rem }
+  .menu { grid-template-columns: minmax(0, 1fr); padding-inline: 0.75rem }
+  .menu .start { grid-area: auto; padding-block: 0.35rem }
+  .menu:has(.mine) hgroup p { display: none }
   .bays { grid-template-columns: 1fr 1fr }
   .dashboard { gap: 1rem; padding-inline: 0.75rem 0.25rem }
   .dashboard h1 { display: none }
@@ -226,6 +245,14 @@ dialog.inspection { display: flex; flex-direction: column; gap: 0; width: min(46
 @media (height < 30rem) and (width >= 40rem) {
   .menu, .dashboard { padding-top: 0.2rem; row-gap: 0 }
   .menu hgroup p, .strip h2 { display: none }
+  .menu { grid-template-columns: auto minmax(0, 1fr) auto; padding-inline: 0.75rem }
+  .menu hgroup { grid-column: 1; align-self: center }
+  .menu h1 { font-size: 1.25rem }
+  .menu .start { grid-area: 2 / 3; padding: 0 1.5rem }
+  .bays { grid-area: 2 / 1 / auto / 3 }
+  .bay { padding: 0.1rem 0.5rem; font-size: 0.875rem }
+  .mine-bar { grid-area: 1 / 2 / auto / 4; justify-content: end }
+  .mine { margin-top: 0.1rem }
   .dashboard b { font-size: 1.2rem }
   .strip { padding-block: 0.1rem }
   .strip li { font-size: 0 }

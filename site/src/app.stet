@@ -4,9 +4,10 @@ import ./game
 import ./input
 import ./paint/scene
 import ./sound
-import ./views/bars { Dashboard, Menu, PauseDialog }
+import ./views/bars { Dashboard, PauseDialog }
 import ./views/coach { Briefing, Coach }
 import ./views/inspection { Inspection }
+import ./views/menu { Menu }
 import ./views/strip { Strip }
 import ./views/touch_pad { TouchPad }
 
@@ -20,7 +21,7 @@ fn animate(canvas: HTMLCanvasElement) {
     now = await Window.next_frame()
     game.advance(min(now - last_frame, longest_frame_ms) / 1000.0)
     last_frame = now
-    scene.draw(pen, game.run, game.effects, now / 1000.0)
+    scene.draw(pen, game.run, game.effects, now / 1000.0, follows_van: not game.is_parked)
   }
 }
 
@@ -33,7 +34,7 @@ fn press_key(event: KeyEvent) {
   } else if pressed is some(command) {
     match command {
       :mute => sound.toggle()
-      :restart => game.start(game.bay)
+      :restart => game.start(game.venue)
       :pause | :escape => game.pause()
     }
   }
@@ -56,6 +57,6 @@ view Page() {
     </div>
     <Strip/>
     if game.phase == :paused { <PauseDialog/> }
-    if game.phase == :finished { <Inspection run={game.run} bay={game.bay}/> }
+    if game.phase == :finished { <Inspection run={game.run} venue={game.venue}/> }
   </main>
 }

@@ -1,8 +1,10 @@
 // Steps that the page's tests share.
-import test_tabs { BrowserTab, TestColor, css, open_tab, role, wait }
+import test_tabs { BoundingBox, BrowserTab, TestColor, css, open_blank_tab, open_tab, role, wait }
 import ./rules/bays { Bay }
 import ./rules/demo
+import ./rules/plan { Design, Plan, empty_plan }
 import ./rules/run { Run }
+import ./rules/shelf { Shelf, write_shelf }
 import ./rules/van { Controls, Van }
 import ./rules/vector { xy }
 
@@ -11,6 +13,58 @@ pub fn open_game() -> BrowserTab {
   tab.set_frame_rate(10)
   wait(300ms)
   tab
+}
+
+pub fn open_on_phone(width: Int, height: Int) -> BrowserTab {
+  tab = open_blank_tab()
+  tab.add_touch_screen()
+  tab.resize(width, height)
+  tab.visit("/")
+  tab.set_frame_rate(10)
+  wait(300ms)
+  tab
+}
+
+// Layout is rounded to fractions of a pixel.
+pub fn is_inside(box: BoundingBox, outer: BoundingBox) -> Bool {
+  outer.x - 0.5 <= box.x
+    and box.x + box.width <= outer.x + outer.width + 0.5
+    and outer.y - 0.5 <= box.y
+    and box.y + box.height <= outer.y + outer.height + 0.5
+}
+
+// Each bay's id is its place in the list.
+pub fn saved_text(bays: [(Text, Design)]) -> Text {
+  var shelf = Shelf()
+  for index, (name, design) in bays {
+    shelf.save("{index}", name, design, false) catch e { panic("{e}") }
+  }
+
+  write_shelf(shelf)
+}
+
+pub fn open_with(bays: [(Text, Design)]) -> BrowserTab {
+  tab = open_game()
+  tab.store(:local, "bays", saved_text(bays))
+  tab
+}
+
+// Each has its door in another place, and none has any pieces.
+pub fn twelve_bays() -> List<(Text, Design)> {
+  List.filled_by(12, index => ("Bay {index + 1}", Plan { ..empty_plan, door: 8 + index }))
+}
+
+pub fn choose(tab: BrowserTab, name: Str) { tab.click(css(".bay strong", text: name)) }
+
+pub fn chosen(tab: BrowserTab) -> List<Text> { tab.texts(css(".bay[aria-pressed=true] strong")) }
+
+// Each of My bays, as in "Mine, 1 star: Draft · 3 missed in 6.34 s".
+pub fn listed(tab: BrowserTab) -> List<Text> {
+  (names, lines) = (tab.texts(css(".mine strong")), tab.texts(css(".mine small")))
+  List.filled_by(names.size, index => {
+    stars = tab.texts(css(".mine .bay:nth-child({index + 1}) .stars b")).join("").char_count()
+    "{names[index]}, {stars.with_noun("star", "stars")}: {lines[index]}"
+  })
 }
 
 pub fn start_driving() -> BrowserTab {

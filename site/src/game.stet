@@ -1,41 +1,47 @@
 // The run that's on the screen, and who is driving it.
 import storage
 import ./input
+import ./my_bays
 import ./paint/effects { Effects }
-import ./rules/bays { Bay }
 import ./rules/demo
 import ./rules/run { Run }
-import ./rules/score { Records, inspect, read_records }
+import ./rules/score { Records, Score, inspect, read_records }
 import ./rules/van { Controls, tick_seconds }
+import ./rules/venue { Venue }
 import ./sound
 
-// While the player is choosing a bay, its demo does the driving.
+// While the player is choosing a bay, a built-in one's demo does the driving.
 pub type Phase = choosing | driving | paused | finished
 
 pub var phase = Phase.choosing
-pub var bay = Bay.learner
+pub var venue = Venue.built_in(:learner)
 pub var run = Run(:learner)
 pub var effects = Effects()
+
+// The player's own bays have no demo.
+pub live is_parked = @phase == :choosing and @venue is :mine(_, _)
 
 live saved = storage.slot("records", Records {}, from_text: read_records)
 pub live records = @saved.value
 
-// Whether the run that just finished beat an earlier one.
+// Whether the run that just finished beat an earlier one, and whether its bay was still there to
+// take it.
 pub var is_new_best = false
+pub var is_recorded = true
 
 // The time that has passed and isn't yet a whole tick.
 var spare_seconds = 0.0
 
-pub fn choose(bay: Bay) { begin(bay, :choosing) }
+pub fn choose(venue: Venue) { begin(venue, :choosing) }
 
-pub fn start(bay: Bay) {
+pub fn start(venue: Venue) {
   sound.wake()
-  begin(bay, :driving)
+  begin(venue, :driving)
 }
 
-fn begin(bay: Bay, first_phase: Phase) {
-  @bay = bay
-  @run = Run(bay)
+fn begin(venue: Venue, first_phase: Phase) {
+  @venue = venue.latest(my_bays.shelf) else return choose(:built_in(:learner))
+  @run = @venue.new_run()
   @effects = Effects()
   @phase = first_phase
   sound.hush()
@@ -70,8 +76,9 @@ fn tick(controls: Controls) {
 }
 
 fn tick_demo() {
-  tick(demo.controls_at(@bay, @run.ticks))
-  if @run.is_over() { choose(@bay) }
+  :built_in(bay) = @venue else return
+  tick(demo.controls_at(bay, @run.ticks))
+  if @run.is_over() { choose(@venue) }
 }
 
 fn tick_player() {
@@ -84,11 +91,39 @@ fn finish() {
   // A van is inspected and recorded only once it's out.
   proved require @run.is_over()
 
-  (driven, verdict) = (@bay, inspect(@run))
+  verdict = inspect(@run)
   @phase = :finished
   sound.hush()
-  @is_new_best = @records.best(driven) is some(best) and verdict.beats(best)
-  @saved.change(it => it.enter(driven, verdict))
+  earlier = best_so_far()
+  @is_recorded = record(verdict)
+  @is_new_best = @is_recorded and earlier is some(best) and verdict.beats(best)
+
+  // The run may have set a par.
+  if @is_recorded and @venue.latest(my_bays.shelf) is some(latest) { @venue = latest }
+}
+
+fn best_so_far() -> Score? {
+  match try @venue.latest(my_bays.shelf) {
+    :built_in(bay) => @records.best(bay)
+    :mine(_, bay) => bay.best
+  }
+}
+
+fn record(verdict: Score) -> Bool {
+  match copy @venue {
+    :built_in(bay) => {
+      @saved.change(it => it.enter(bay, verdict))
+      true
+    }
+    :mine(id, bay) => my_bays.enter(id, bay.design, verdict)
+  }
+}
+
+// A run goes on in the layout that it began in, but the menu shows a bay as it's saved now.
+task follow_the_shelf {
+  run while @phase == :choosing and @venue.latest(my_bays.shelf) != @venue
+
+  choose(@venue)
 }
 
 // A key that's let go in another window is never reported, so leaving the page pauses the run.

@@ -12,9 +12,14 @@ const least_scale = 14.0
 // `corner` is the point of the floor that's at the top left of the canvas.
 pub data Camera { corner: Vector, scale: F64 }
 
+pub fn whole_hall(canvas: Vector) -> Camera {
+  scale = min(canvas.x / extent.x, canvas.y / extent.y)
+  Camera { corner: top_left + (extent - canvas / scale) / 2.0, scale }
+}
+
 // This shows the whole hall if it fits, and otherwise follows the van.
 pub fn frame(canvas: Vector, van: Vector) -> Camera {
-  scale = max(min(canvas.x / extent.x, canvas.y / extent.y), least_scale)
+  scale = max(whole_hall(canvas).scale, least_scale)
   seen = canvas / scale
   target = van - top_left
   shift = xy(follow(target.x, seen.x, extent.x), follow(target.y, seen.y, extent.y))
@@ -25,6 +30,7 @@ fn follow(target: F64, seen: F64, whole: F64) -> F64 {
   if seen >= whole { (whole - seen) / 2.0 } else { (target - seen / 2.0).clamp(0.0, whole - seen) }
 }
 
+expect whole_hall(xy(285, 280)) == Camera { corner: xy(-1, -16), scale: 5 }
 expect frame(xy(1140, 600), xy(4, 4)) == Camera { corner: xy(-1, -3), scale: 20 }
 expect frame(xy(280, 280), xy(30, 4)) == Camera { corner: xy(20, -1), scale: 14 }
 expect frame(xy(280, 280), xy(52, 12)) == Camera { corner: xy(36, 2), scale: 14 }

@@ -34,7 +34,8 @@ pub fn Effects.follow(edit self, run: Run) {
     @throw(9, panel.edge(run.van.pose()).middle(), 0.2, stage_color(run.body.stage(panel)))
   }
 
-  if run.ticks % ticks_a_mark == 0 {
+  // Until the clock starts, spray that's on the van does nothing.
+  if run.ticks > 0 and run.ticks % ticks_a_mark == 0 {
     @splash(run)
     if run.van.slip() > 1.5 { @mark_floor(run) }
   }

@@ -9,8 +9,8 @@ import ./machines
 import ./drawing { Pen }
 import ./vehicle
 
-pub fn draw(pen: Pen, run: Run, effects: Effects, time: F64) {
-  begin_frame(pen, run.van.position)
+pub fn draw(pen: Pen, run: Run, effects: Effects, time: F64, follows_van: Bool = true) {
+  begin_frame(pen, if follows_van { run.van.position } else { none })
   hall.draw_floor(pen, run.layout)
   effects.draw_marks(pen)
   hall.draw_lather(pen, run.floor)
@@ -26,7 +26,7 @@ pub fn draw(pen: Pen, run: Run, effects: Effects, time: F64) {
 }
 
 // Gives the canvas one pixel for each of the screen's, wipes it and sets the pen to draw in meters.
-fn begin_frame(pen: Pen, van: Vector) {
+fn begin_frame(pen: Pen, van: Vector?) {
   canvas = pen.canvas
   size = xy(F64(canvas.client_width), F64(canvas.client_height))
   density = min(window.device_pixel_ratio, 2.0)
@@ -36,7 +36,7 @@ fn begin_frame(pen: Pen, van: Vector) {
 
   pen.reset_transform()
   pen.clear_rect(0, 0, width, height)
-  shot = camera.frame(size, van)
+  shot = if van is some(position) { camera.frame(size, position) } else { camera.whole_hall(size) }
   pen.scale(shot.scale * density, shot.scale * density)
   pen.translate(-shot.corner.x, -shot.corner.y)
   pen.line_cap = :round

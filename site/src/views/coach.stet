@@ -3,6 +3,15 @@ import ../game
 import ../rules/bodywork { Bodywork }
 import ../rules/coat { Stage }
 import ../rules/panels { Panel }
+import ../rules/venue { Venue }
+
+fn hint(venue: Venue) -> Text {
+  match (venue, venue.par()) {
+    (:built_in(bay), _) => bay.hint
+    (_, some(par)) => "This bay has been washed spotless in {par} s or less. Can you match that?"
+    (_, none) => "A draft. Wash it spotless to set its par, and then you can share it."
+  }
+}
 
 fn advice(body: Bodywork) -> Text {
   stages = Panel.all.map(panel => body.stage(panel))
@@ -19,10 +28,10 @@ fn advice(body: Bodywork) -> Text {
 pub view Coach() {
   <p class="coach" class.done={game.run.body.missed().is_empty()}>
     if game.phase == :choosing {
-      <b>"Demo: "</b>
-      {game.bay.hint}
+      if not game.is_parked { <b>"Demo: "</b> }
+      {hint(game.venue)}
     } else if game.run.ticks == 0 {
-      {game.bay.hint}
+      {hint(game.venue)}
     } else {
       {advice(game.run.body)}
     }

@@ -2,12 +2,12 @@
 import widgets/dialog
 import ../game
 import ../input
-import ../rules/bays { Bay }
 import ../rules/bodywork { Bodywork }
 import ../rules/coat { Stage }
 import ../rules/panels { Panel }
 import ../rules/run { Run, clock_text }
 import ../rules/score { inspect, misses_for_a_star }
+import ../rules/venue { Venue }
 import ./panel_art { PanelArt }
 import ./stars { Stars }
 
@@ -18,19 +18,20 @@ table finding(stage: Stage) -> Str {
   :clean    => "clean"
 }
 
-fn advice(stars: Int, bay: Bay) -> Text {
-  match stars {
-    0 => "Miss {misses_for_a_star} or fewer for a star."
-    1 => "Nearly. A spotless van gets the second star."
-    2 => "Now do it in {bay.par} s for the third star."
-    else => "That’s inside the par of {bay.par} s. The duck is proud."
+fn advice(stars: Int, par: Int?) -> Text {
+  match (stars, par) {
+    (0, _) => "Miss {misses_for_a_star} or fewer for a star."
+    (1, _) => "Nearly. A spotless van gets the second star."
+    (_, none) => "There’s no par for a third star."
+    (2, some(seconds)) => "Now do it in {seconds} s for the third star."
+    (_, some(seconds)) => "That’s inside the par of {seconds} s. The duck is proud."
   }
 }
 
-pub view Inspection(run: Run, bay: Bay) {
+pub view Inspection(run: Run, venue: Venue) {
   live verdict = inspect(run)
-  live stars = @verdict.stars(bay.par)
-  live next_bay = if @stars > 0 { Bay.all.get(Int(bay) + 1) } else { none }
+  live stars = @verdict.stars(venue.par())
+  live next_bay = if @stars > 0 { venue.next() } else { none }
   var is_just_up = true
 
   // The buttons come up where a thumb may still be driving, so at first they take no taps.
@@ -42,13 +43,13 @@ pub view Inspection(run: Run, bay: Bay) {
   <dialog.AlertDialog
     class="inspection"
     aria-label="Exit inspection"
-    on.close={game.choose(bay)}
-    on.keydown={if input.fresh_press(event) == :restart { game.start(bay) }}
+    on.close={game.choose(venue)}
+    on.keydown={if input.fresh_press(event) == :restart { game.start(venue) }}
   >
     <div class="findings">
       // The focus starts here and not on a button, which a late tap of the handbrake would press.
       <div class="verdict" tabindex="-1" autofocus>
-        <small>"Exit inspection · {bay.title}"</small>
+        <small>"Exit inspection · {venue.title()}"</small>
         <Stars count={@stars}/>
         <h2>
           if @verdict.missed == 0 {
@@ -58,8 +59,13 @@ pub view Inspection(run: Run, bay: Bay) {
           }
         </h2>
         <strong>{clock_text(@verdict.ticks)}</strong>
-        <p>{advice(@stars, bay)}</p>
+        <p>{advice(@stars, venue.par())}</p>
         if game.is_new_best { <span class="badge success">"New best"</span> }
+        if not game.is_recorded {
+          <p class="unrecorded">
+            "This bay was changed or deleted in another tab, so the run isn’t kept."
+          </p>
+        }
       </div>
       if @verdict.missed == 0 {
         <Portrait body={run.body}/>
@@ -70,8 +76,8 @@ pub view Inspection(run: Run, bay: Bay) {
       }
     </div>
     <footer class.just-up={@is_just_up}>
-      <button on.click={game.choose(bay)}>"All bays"</button>
-      <button class.primary={@next_bay is none} on.click={game.start(bay)}>"Wash again"</button>
+      <button on.click={game.choose(venue)}>"All bays"</button>
+      <button class.primary={@next_bay is none} on.click={game.start(venue)}>"Wash again"</button>
       if @next_bay is some(next) {
         <button class="primary" on.click={game.start(next)}>"Next bay"</button>
       }

@@ -1,17 +1,7 @@
-import test_tabs { BoundingBox, BrowserTab, css, open_blank_tab, wait }
-import ../driver { drive_spotless, hold_keys }
+import test_tabs { BoundingBox, BrowserTab, css, wait }
+import ../driver { drive_spotless, hold_keys, is_inside, open_on_phone }
 
 with test_tabs
-
-fn open_on_phone(width: Int, height: Int) -> BrowserTab {
-  tab = open_blank_tab()
-  tab.add_touch_screen()
-  tab.resize(width, height)
-  tab.visit("/")
-  tab.set_frame_rate(10)
-  wait(300ms)
-  tab
-}
 
 test "a phone has room for the game either way up, and a thumb can drive it" {
   set_time_limit(2m)
@@ -88,14 +78,6 @@ test "no button of the report takes a tap in its first half second, but each doe
   wait(510ms)
   tap_on_report(tab, tab.bounding_box(button))
   expect tab.count(css("dialog")) == 0 and tab.texts(css("h1")) == [title]
-}
-
-// Layout is rounded to fractions of a pixel.
-fn is_inside(box: BoundingBox, outer: BoundingBox) -> Bool {
-  outer.x - 0.5 <= box.x
-    and box.x + box.width <= outer.x + outer.width + 0.5
-    and outer.y - 0.5 <= box.y
-    and box.y + box.height <= outer.y + outer.height + 0.5
 }
 
 // The part of the report that holds the photos, and that cuts them off if they scroll.

@@ -1,0 +1,11 @@
+// The shelf that the browser keeps. Each change is made to what was last saved, by any tab.
+import storage
+import ./rules/plan { Design }
+import ./rules/shelf { Record, Shelf, read_shelf, write_shelf }
+
+live saved = storage.slot("bays", Shelf(), from_text: read_shelf, to_text: write_shelf)
+pub live shelf = @saved.value
+
+pub fn enter(id: Str, design: Design, score: Record) -> Bool {
+  @saved.change(it => it.enter(id, design, score))
+}

@@ -1,0 +1,47 @@
+// A bay of either kind, as it was when it was chosen.
+import ./bays { Bay }
+import ./plan { Plan, plan_of }
+import ./run { Run }
+import ./shelf { MyBay, Shelf }
+
+pub type Venue = built_in(Bay) | mine(id: Text, bay: MyBay)
+
+pub fn Venue.title(self) -> Text {
+  match self {
+    :built_in(bay) => bay.title
+    :mine(_, bay) => bay.name
+  }
+}
+
+pub fn Venue.par(self) -> Int? {
+  match self {
+    :built_in(bay) => bay.par
+    :mine(_, bay) => bay.par()
+  }
+}
+
+pub fn Venue.plan(self) -> Plan {
+  match self {
+    :built_in(bay) => plan_of(bay)
+    :mine(_, bay) => bay.design
+  }
+}
+
+pub fn Venue.new_run(self) -> Run {
+  match self {
+    :built_in(bay) => Run(bay)
+    :mine(_, bay) => Run.in_design(bay.design)
+  }
+}
+
+// Only a built-in bay leads on to another.
+pub fn Venue.next(self) -> Venue? {
+  :built_in(bay) = self else return none
+  :built_in(try Bay.all.get(Int(bay) + 1))
+}
+
+// The same bay as it's saved now, unless it has been deleted.
+pub fn Venue.latest(self, shelf: Shelf) -> Venue? {
+  :mine(id, _) = self else return self
+  :mine(id, try shelf.bays.get(id))
+}
