@@ -49,6 +49,8 @@ pub const empty_plan = Plan { start: Place { x: 8, y: 24 }, door: 24, pieces: []
 
 pub fn Place.point(self) -> Vector { xy(F64(@x), F64(@y)) / F64(places_a_meter) }
 
+pub fn exit_at(door: DoorRow) -> Vector { Place { x: hall_width * places_a_meter, y: door }.point() }
+
 fn meters(steps: Int) -> F64 { F64(steps) / F64(steps_a_meter) }
 
 // What stands in the hall, in meters.
@@ -106,8 +108,7 @@ pub fn Plan.is_same_as(self, other: Plan) -> Bool {
 pub fn Plan.layout(self) -> Layout { lay_out(@start, @door, @sorted_pieces()) }
 
 fn lay_out(start: Place, door: DoorRow, pieces: [Piece]) -> Layout {
-  exit = Place { x: hall_width * places_a_meter, y: door }.point()
-  var layout = Layout { start: start.point(), exit, nozzles: [], brushes: [] }
+  var layout = Layout { start: start.point(), exit: exit_at(door), nozzles: [], brushes: [] }
   for piece in pieces {
     match piece.fixture() {
       :nozzle(nozzle) => layout.nozzles.push(nozzle)
