@@ -14,9 +14,8 @@
   --radius: 0.6rem;
 }
 
-.game {
-  display: flex;
-  flex-direction: column;
+.game { display: flex; flex-direction: column }
+.game, .editor {
   height: 100dvh;
   background: var(--night);
   color: #f2f8fd;
@@ -59,8 +58,9 @@ h1, h2 { margin: 0; font-style: italic; font-weight: 900; letter-spacing: -0.03e
 .bay[aria-pressed="true"] { border-color: var(--water); background: #17405e }
 
 .mine-bar, .mine { grid-column: 1 / -1 }
-.mine-bar { display: flex; align-items: center; gap: 0.5rem 1rem }
-.mine-bar h2 { font-size: 1.15rem; white-space: nowrap; color: var(--soap) }
+.mine-bar { display: flex; align-items: center; gap: 0.4rem }
+.mine-bar button { border-color: var(--edge); background: var(--slate) }
+.mine-bar h2 { margin-right: 0.6rem; font-size: 1.15rem; white-space: nowrap; color: var(--soap) }
 .mine-bar h2 small { font: 400 0.8rem var(--font-sans); letter-spacing: 0; color: var(--mist) }
 
 /* One row that scrolls, unless there's room for more. */
@@ -82,6 +82,56 @@ h1, h2 { margin: 0; font-style: italic; font-weight: 900; letter-spacing: -0.03e
 .dashboard b { font-size: 1.7rem; font-weight: 800; font-variant-numeric: tabular-nums }
 .dashboard small { color: var(--mist) }
 .dashboard .tools { flex: 1; display: flex; justify-content: end }
+
+/* The editor */
+
+.editor {
+  display: grid;
+  grid-template: "header header" auto "advice panel" auto "board panel" minmax(0, 1fr) "add panel" auto / minmax(0, 1fr) 20rem;
+  gap: 0.5rem 1rem;
+  padding: 0.9rem 1.25rem;
+}
+.editor :is(input:not([type="range"]), select), .editor :is(header, .add, .which) button:not(.primary) { border-color: var(--edge); background-color: var(--slate) }
+.editor header { grid-area: header; display: flex; align-items: center; gap: 0.5rem }
+.editor h1 { margin-right: 0.75rem; font-size: 1.6rem; white-space: nowrap; color: var(--water) }
+.editor header input { flex: 0 1 22rem; min-width: 0; margin-right: auto; font-weight: 700 }
+.editor header input[aria-invalid="true"] { border-color: var(--alarm) }
+.editor header .primary { padding-inline: 1.5rem; font-style: italic; font-weight: 900 }
+
+.advice { grid-area: advice; min-height: 1lh; font-size: 0.95rem; text-align: center; color: var(--mist) }
+.advice p { margin: 0; max-width: none }
+.advice .problem { color: #ff9c9c }
+
+.board { grid-area: board; position: relative; border-radius: var(--radius) }
+.board > * { position: absolute; width: 100%; height: 100% }
+.board path { stroke-width: 2px; vector-effect: non-scaling-stroke }
+.board .selected { fill: none; stroke: white; stroke-dasharray: 6 4 }
+.board .at-fault { fill: rgb(255 31 31 / 0.4); stroke: var(--alarm); stroke-width: 3px }
+
+.add { grid-area: add; display: flex; justify-content: center; align-items: center; gap: 0.4rem }
+.add small { margin-left: 0.3rem; white-space: nowrap; color: var(--mist) }
+.add-nozzle svg { color: var(--soap) }
+.add-brush svg { color: var(--brush) }
+
+.piece-panel { grid-area: panel; display: grid; grid-template-columns: minmax(0, 1fr); grid-auto-rows: max-content; gap: 0.6rem; overflow-y: auto; padding: 0.75rem; border: 2px solid var(--edge); border-radius: var(--radius) }
+.which { display: flex; gap: 0.4rem }
+.which select { flex: 1; min-width: 0; font-weight: 700 }
+.piece-panel .segmented { display: flex; width: auto; background: var(--slate) }
+.piece-panel .segmented [aria-pressed="true"] { background: #17405e; box-shadow: inset 0 0 0 2px var(--water) }
+.piece-panel .segmented button { flex: auto; padding-inline: 0.4rem }
+.dial { display: grid; grid-template-columns: 3.3rem minmax(0, 1fr) 4.75rem 0.8rem; align-items: center; gap: 0.4rem }
+.dial input { width: 100%; min-width: 0 }
+.dial input[type="number"] { padding-inline: 0.4rem }
+.dial small { color: var(--mist) }
+
+/* With room, the panel goes below. It's as high for any piece, so that the hall holds still. */
+@media (width >= 65rem) and (height >= 42rem) {
+  .editor { grid-template: "header" "advice" "board" minmax(0, 1fr) "add" "panel" / minmax(0, 1fr); padding-inline: max(1.25rem, 50vw - 40rem) }
+  .piece-panel { grid-template-columns: repeat(5, minmax(0, 1fr)); column-gap: 1.25rem }
+  .which, .piece-panel .segmented { grid-area: 1 / span 2 }
+  .piece-panel .segmented { height: 0; min-height: 100% }
+  .dial { grid-row: 2; grid-template-columns: auto minmax(0, 1fr) 4.75rem auto }
+}
 
 /* Dialogs */
 
@@ -197,7 +247,7 @@ dialog.inspection { display: flex; flex-direction: column; gap: 0; width: min(46
 .touch-pad, .thumbs { display: none }
 
 @media (pointer: coarse) {
-  .briefing p.keys { display: none }
+  .briefing p.keys, .advice .keys { display: none }
   .thumbs { display: block }
   .inspection .just-up { pointer-events: none }
   .hall .briefing { inset: 0.25rem 0 auto; padding: 0.5rem 1rem; gap: 0 }
@@ -233,6 +283,12 @@ dialog.inspection { display: flex; flex-direction: column; gap: 0; width: min(46
   .menu .start { grid-area: auto; padding-block: 0.35rem }
   .menu:has(.mine) hgroup p { display: none }
   .bays { grid-template-columns: 1fr 1fr }
+  .mine-bar { gap: 0.3rem }
+  .mine-bar h2 { display: grid; margin-right: auto; font-size: 1rem; line-height: 1.1 }
+  .mine-bar button { padding-inline: 0.5rem; font-size: 0.875rem }
+  .mine-bar button svg { display: none }
+  .editor h1 { display: none }
+  .add button { gap: 0.15rem; padding-inline: 0.45rem; font-size: 0.875rem }
   .dashboard { gap: 1rem; padding-inline: 0.75rem 0.25rem }
   .dashboard h1 { display: none }
   .dashboard p { flex-direction: column; line-height: 1.1 }
@@ -242,7 +298,21 @@ dialog.inspection { display: flex; flex-direction: column; gap: 0; width: min(46
   .strip li { flex: none; width: calc((100vw - 2.5rem) / 8) }
 }
 
+@media (width < 65rem) and (orientation: portrait) {
+  .editor { grid-template: "header" "advice" "board" "add" "panel" minmax(0, 1fr) / minmax(0, 1fr); padding: 0.6rem }
+  .advice { display: grid; align-items: center; height: 2lh; line-height: 1.25 }
+  .board { aspect-ratio: 57 / 26; margin-inline: -0.4rem }
+}
+
+@media (height < 30rem) and (orientation: landscape) {
+  .editor { grid-template: "header panel" auto "advice panel" auto "board panel" minmax(0, 1fr) "add panel" auto / minmax(0, 1fr) min(17rem, 38%); gap: 0.15rem 0.5rem; padding: 0.3rem 0.5rem }
+  .editor h1 { display: none }
+  .advice { font-size: 0.8rem }
+  .piece-panel { gap: 0.2rem; padding: 0.3rem 0.4rem }
+}
+
 @media (height < 30rem) and (width >= 40rem) {
+  .mine-bar button { height: 2rem; min-height: 0; margin-bottom: 0.2rem; padding: 0 0.5rem; font-size: 0.875rem }
   .menu, .dashboard { padding-top: 0.2rem; row-gap: 0 }
   .menu hgroup p, .strip h2 { display: none }
   .menu { grid-template-columns: auto minmax(0, 1fr) auto; padding-inline: 0.75rem }

@@ -1,11 +1,13 @@
 // A game in which the player slides a muddy van round a car wash.
 import browser
+import widgets/dialog
 import ./game
 import ./input
 import ./paint/scene
 import ./sound
 import ./views/bars { Dashboard, PauseDialog }
 import ./views/coach { Briefing, Coach }
+import ./views/editor { Editor, Job }
 import ./views/inspection { Inspection }
 import ./views/menu { Menu }
 import ./views/strip { Strip }
@@ -42,9 +44,17 @@ fn press_key(event: KeyEvent) {
   event.prevent_default()
 }
 
+// What the editor has been opened on, while it's open.
+var job: Job? = none
+
 view Page() {
+  if @job is some(job) { <Editor job={job} on.close={@job = none}/> } else { <Game/> }
+  <div class="dark"><dialog.ConfirmDialog/></div>
+}
+
+view Game() {
   <main class="game dark" on.keydown={press_key(event)} on.keyup={input.release(event.code)}>
-    if game.phase == :choosing { <Menu/> } else { <Dashboard/> }
+    if game.phase == :choosing { <Menu on.edit={@job = value}/> } else { <Dashboard/> }
     <Coach/>
     <div class="hall">
       <canvas

@@ -6,7 +6,7 @@ import ./rules/plan { Design, Plan, empty_plan }
 import ./rules/run { Run }
 import ./rules/shelf { Shelf, write_shelf }
 import ./rules/van { Controls, Van }
-import ./rules/vector { xy }
+import ./rules/vector { Vector, xy }
 
 pub fn open_game() -> BrowserTab {
   tab = open_tab("/")
@@ -97,6 +97,15 @@ pub fn color_on_floor(tab: BrowserTab, x: F64, y: F64) -> TestColor {
     box.width / 2.0 + (x - 27.5) * scale,
     box.height / 2.0 + (y - 12.0) * scale,
   )
+}
+
+// The bare floor is a dark blue, and each liquid tints it toward its own color.
+pub fn tint_at(tab: BrowserTab, point: Vector) -> Text {
+  TestColor { r, g, b, .. } = color_on_floor(tab, point.x, point.y)
+  if r < 50 and g < 95 and r < g < b { return "dry" }
+  if r > g and b > g { return "soap" }
+  if r > g > b { return "mud" }
+  if b > g > r + 50 { "water" } else { "faint" }
 }
 
 // A bare spot of each panel's paint, in meters ahead and to the right of the van's middle.

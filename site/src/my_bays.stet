@@ -1,10 +1,16 @@
 // The shelf that the browser keeps. Each change is made to what was last saved, by any tab.
 import storage
 import ./rules/plan { Design }
-import ./rules/shelf { Record, Shelf, read_shelf, write_shelf }
+import ./rules/shelf { Name, Record, Shelf, read_shelf, write_shelf }
 
 live saved = storage.slot("bays", Shelf(), from_text: read_shelf, to_text: write_shelf)
 pub live shelf = @saved.value
+
+pub fn save(id: Str, name: Name, design: Design, may_clear: Bool) {
+  @saved.change(it => it.save(id, name, design, may_clear))
+}
+
+pub fn delete(id: Str) { @saved.change(it => it.delete(id)) }
 
 pub fn enter(id: Str, design: Design, score: Record) -> Bool {
   @saved.change(it => it.enter(id, design, score))

@@ -37,8 +37,13 @@ pub fn draw_nozzle(pen: Pen, nozzle: Nozzle) {
 pub fn draw_spray(pen: Pen, nozzle: Nozzle, fan: Fan, time: F64) {
   if fan.is_buried() { return }
   source = nozzle.position
-  middle = source + toward(nozzle.aim.to_radians()) * nozzle.reach * 0.52
-  label(pen, caption(fan.liquid), middle, 0.9, "rgb(255 255 255 / 0.6)")
+
+  // A caption beyond a wall that stops every jet would say that the spray gets there.
+  halfway = nozzle.reach * 0.52
+  if fan.jets.any(jet => jet.length >= halfway or jet.panel is not none) {
+    middle = source + toward(nozzle.aim.to_radians()) * halfway
+    label(pen, caption(fan.liquid), middle, 0.9, "rgb(255 255 255 / 0.6)")
+  }
 
   mist = pen.create_radial_gradient(source.x, source.y, 0, source.x, source.y, nozzle.reach)
   mist.add_color_stop(0, liquid_color(fan.liquid, 0.7))

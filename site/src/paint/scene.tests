@@ -1,19 +1,10 @@
-import test_tabs { BrowserTab, TestColor, css, open_blank_tab, wait }
-import ../driver { color_on_floor, hold_keys, start_driving, start_driving_in }
+import test_tabs { TestColor, css, open_blank_tab, wait }
+import ../driver { color_on_floor, hold_keys, start_driving, start_driving_in, tint_at }
 import ../rules/bays { Bay }
 import ../rules/van { Controls }
 import ../rules/vector { toward }
 
 with test_tabs
-
-// The bare floor is a dark blue, and each liquid tints it toward its own color.
-fn tint_at(tab: BrowserTab, point: Vector) -> Text {
-  TestColor { r, g, b, .. } = color_on_floor(tab, point.x, point.y)
-  if r < 50 and g < 95 and r < g < b { return "dry" }
-  if r > g and b > g { return "soap" }
-  if r > g > b { return "mud" }
-  if b > g > r + 50 { "water" } else { "faint" }
-}
 
 test "each bay shows its machines and walls where they are, and each nozzle's own spray" {
   set_time_limit(2m)

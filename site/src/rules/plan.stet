@@ -49,7 +49,9 @@ pub const empty_plan = Plan { start: Place { x: 8, y: 24 }, door: 24, pieces: []
 
 pub fn Place.point(self) -> Vector { xy(F64(@x), F64(@y)) / F64(places_a_meter) }
 
-pub fn exit_at(door: DoorRow) -> Vector { Place { x: hall_width * places_a_meter, y: door }.point() }
+pub fn exit_at(door: DoorRow) -> Vector {
+  Place { x: hall_width * places_a_meter, y: door }.point()
+}
 
 fn meters(steps: Int) -> F64 { F64(steps) / F64(steps_a_meter) }
 

@@ -133,6 +133,9 @@ fn Run.laid_out(take layout: Layout) -> Run {
   run
 }
 
+// The spray as it would fall, for the editor to show. The layout may be one that can't be driven.
+pub fn fans_at_start(layout: Layout) -> List<Fan> { Run.laid_out(layout).fans }
+
 pub fn Run.is_over(self) -> Bool { @van.position.x > @layout.exit.x }
 
 fn Run.is_van_clear(self) -> Bool {

@@ -1,13 +1,18 @@
 // The bar at the top between runs, with the built-in bays and the player's own.
+import icons { Icon }
+import page
+import widgets/dialog
 import ../game
 import ../my_bays
 import ../rules/bays { Bay }
+import ../rules/plan { Plan, empty_plan }
 import ../rules/run { clock_text }
 import ../rules/score { Score }
 import ../rules/shelf { MyBay, most_bays }
+import ./editor { Job }
 import ./stars { Stars }
 
-pub view Menu() {
+pub view Menu(on.edit: Job) {
   <header class="menu">
     <hgroup>
       <h1>"Drift " <span>"Through"</span> " the Wash"</h1>
@@ -16,7 +21,7 @@ pub view Menu() {
     <div class="bays" role="group" aria-label="Bays">
       for bay in Bay.all { <BayButton bay={bay}/> }
     </div>
-    <MyBays/>
+    <MyBays on.edit={on.edit(value)}/>
     <button class="primary start" autofocus on.click={game.start(game.venue)}>"Drive"</button>
   </header>
 }
@@ -43,7 +48,22 @@ view BayButton(bay: Bay) {
   </button>
 }
 
-view MyBays() {
+fn new_bay(plan: Plan) -> Job { Job { id: page.uuid(), name: "", plan } }
+
+action ask_to_delete(id: Text, name: Text) {
+  skip if running
+
+  is_sure = await dialog.confirm(
+    "Delete “{name}”?",
+    detail: "Its layout and its record will be gone for good.",
+    accept: "Delete it",
+    is_destructive: true,
+  )
+
+  if is_sure { my_bays.delete(id) }
+}
+
+view MyBays(on.edit: Job) {
   live chosen = if game.venue is :mine(id, _) { some(id) } else { none }
 
   // On a small screen the list scrolls, and a bay that has just been added is at its end.
@@ -55,6 +75,21 @@ view MyBays() {
 
   <div class="mine-bar">
     <h2>"My bays " <small>"{my_bays.shelf.bays.size} of {most_bays}"</small></h2>
+    <button disabled={my_bays.shelf.is_full()} on.click={on.edit(new_bay(empty_plan))}>
+      <Icon name={icons.plus}/>
+      "New"
+    </button>
+    <button disabled={my_bays.shelf.is_full()} on.click={on.edit(new_bay(game.venue.plan()))}>
+      <Icon name={icons.copy_icon}/>
+      "Copy"
+    </button>
+    if game.venue is :mine(id, bay) {
+      <button on.click={on.edit(Job { id, name: bay.name, plan: bay.design })}>
+        <Icon name={icons.pencil}/>
+        "Edit"
+      </button>
+      <button on.click={ask_to_delete(id, bay.name)}><Icon name={icons.trash_2}/>"Delete"</button>
+    }
   </div>
   if not my_bays.shelf.bays.is_empty() {
     <div class="mine" role="group" aria-label="My bays">
