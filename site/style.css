@@ -102,10 +102,11 @@ h1, h2 { margin: 0; font-style: italic; font-weight: 900; letter-spacing: -0.03e
 .advice p { margin: 0; max-width: none }
 .advice .problem { color: #ff9c9c }
 
-.board { grid-area: board; position: relative; border-radius: var(--radius) }
+.board { grid-area: board; position: relative; border-radius: var(--radius); touch-action: none; user-select: none; -webkit-user-select: none }
 .board > * { position: absolute; width: 100%; height: 100% }
-.board path { stroke-width: 2px; vector-effect: non-scaling-stroke }
+.board :is(path, circle) { stroke-width: 2px; vector-effect: non-scaling-stroke }
 .board .selected { fill: none; stroke: white; stroke-dasharray: 6 4 }
+.board .handle { fill: var(--soap); stroke: white; cursor: grab }
 .board .at-fault { fill: rgb(255 31 31 / 0.4); stroke: var(--alarm); stroke-width: 3px }
 
 .add { grid-area: add; display: flex; justify-content: center; align-items: center; gap: 0.4rem }

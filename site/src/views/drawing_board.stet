@@ -1,10 +1,20 @@
 // The editor's view of the whole hall. The canvas shows the bay, and the marks lie over it.
 import browser
+import extra/gestures
+import ../paint/camera
 import ../paint/scene
+import ../rules/drag { Drag, grab, handles, item_at }
 import ../rules/run { fans_at_start }
 import ../rules/shapes { Segment, Solid }
 import ../rules/sketch { Sketch, item_at_fault }
-import ../rules/vector { xy }
+import ../rules/vector { Vector, xy }
+
+// Where a pointer is on the floor, and how far it may miss by, both in meters.
+fn on_floor(event: PointerEvent) -> (Vector, F64) {
+  shot = camera.whole_hall(xy(event.width, event.height))
+  slack_pixels = if event.touch { 22.0 } else { 12.0 }
+  (shot.corner + xy(event.x, event.y) / shot.scale, slack_pixels / shot.scale)
+}
 
 // A path that goes round a solid, a little way off.
 fn ring(solid: Solid, margin: F64) -> Text {
@@ -19,6 +29,31 @@ fn ring(solid: Solid, margin: F64) -> Text {
 pub view DrawingBoard(edit sketch: Sketch) {
   live layout = @sketch.plan.layout()
   live fans = fans_at_start(@layout)
+  var pointers = gestures.Pointers.new()
+  var drag: Drag? = none
+
+  fn press(event: PointerEvent) {
+    if event.button != 0 { return }
+    @pointers.press(event)
+    (point, slack) = on_floor(event)
+    @drag = if @pointers.count() == 1 { grab(edit @sketch, point, slack) } else { none }
+  }
+
+  // A finger that wobbles in a tap moves nothing.
+  fn follow(event: PointerEvent) {
+    if @pointers.move(event) is not none and @drag is some(drag) {
+      @sketch = drag.sketch_at(on_floor(event).0)
+    }
+  }
+
+  // A tap on a handle goes through to any piece that's under it.
+  fn lift(event: PointerEvent) {
+    @drag = none
+    (point, slack) = on_floor(event)
+    if @pointers.lift(event) and item_at(@sketch, point, slack) is some(item) {
+      @sketch.select(item)
+    }
+  }
 
   fn animate(canvas: HTMLCanvasElement) {
     pen = canvas.get_context("2d") else return
@@ -28,7 +63,20 @@ pub view DrawingBoard(edit sketch: Sketch) {
     }
   }
 
-  <div class="board" role="application" aria-label="The hall" tabindex="0" autofocus>
+  <div
+    class="board"
+    role="application"
+    aria-label="The hall"
+    tabindex="0"
+    autofocus
+    on.pointerdown={press(event)}
+    on.pointermove={follow(event)}
+    on.pointerup={lift(event)}
+    on.pointercancel={
+      @pointers.cancel(event)
+      @drag = none
+    }
+  >
     <canvas on.mount={await animate(element)}></canvas>
     // This box is the camera's, so the marks are in meters too.
     <svg viewBox="-1 -1 57 26" aria-hidden="true">
@@ -36,6 +84,9 @@ pub view DrawingBoard(edit sketch: Sketch) {
         <path class="at-fault" d={ring(@sketch.outline(item_at_fault(fault)), 0.25)}/>
       }
       <path class="selected" d={ring(@sketch.outline(@sketch.selected), 0.55)}/>
+      for (hold, point) in handles(@sketch) key hold {
+        <circle class="handle" cx={point.x} cy={point.y} r="0.45"/>
+      }
     </svg>
   </div>
 }

@@ -1,0 +1,105 @@
+import test_tabs { BoundingBox, BrowserTab, css, wait }
+import ../driver { choose, is_inside, listed, open_game, open_on_phone, saved_text }
+import ../rules/plan { Piece, Plan, empty_plan, place }
+import ./editor { open_mine, saved_plans }
+
+with test_tabs
+
+// Points in it are in meters.
+const hall = ".board svg"
+
+fn drag_mouse(tab: BrowserTab, from: Vector, to: Vector) {
+  tab.point_at(css(hall), from.x, from.y)
+  tab.pointer_down()
+  tab.point_at(css(hall), to.x, to.y)
+  tab.pointer_up()
+}
+
+fn drag_finger(tab: BrowserTab, from: Vector, to: Vector) {
+  tab.finger_down(css(hall), from.x, from.y)
+  tab.finger_move(css(hall), to.x, to.y)
+  tab.finger_up()
+}
+
+test "a mouse moves the van, the door and a piece, and Delete removes it" {
+  tab = open_game()
+  tab.click("New")
+  tab.click("Add brush")
+  tab.click("Add pillar")
+  drag_mouse(tab, xy(5, 12), xy(9, 5))
+  drag_mouse(tab, xy(52, 12), xy(40, 17.5))
+  drag_mouse(tab, xy(26, 4), xy(31, 9))
+  tab.press("delete")
+  drag_mouse(tab, xy(27, 12), xy(41, 20.5))
+  drag_mouse(tab, xy(20, 20), xy(25, 20))
+  tab.type("Name", "Dragged")
+  tab.click("Save")
+  expect saved_plans(tab)
+    == [Plan { start: place(8, 5), door: 35, pieces: [:brush(place(40, 20.5), :clockwise, 40)] }]
+}
+
+test "a wobbly tap selects a piece, and doesn't move it" {
+  tab = open_mine()
+  tab.resize(390, 800)
+  tab.click("Edit")
+  drag_finger(tab, xy(27, 9), xy(27.4, 9))
+  expect (tab.value("X"), tab.value("Y")) == ("27", "9")
+}
+
+test "touch alone builds a bay and drives it, on a phone held either way" {
+  set_time_limit(3m)
+  (width, height) = each((800, 370), (390, 800))
+  screen = BoundingBox { x: 0, y: 0, width: F64(width), height: F64(height) }
+  tab = open_on_phone(width, height)
+  tab.tap("New")
+  for (kind, to) in [("nozzle", xy(14, 4)), ("brush", xy(40, 20)), ("pillar", xy(44, 3))] {
+    wait(600ms)
+    tab.tap("Add {kind}")
+    drag_finger(tab, xy(26, 12), to)
+
+    // Every control shows, and none lies over the hall.
+    board = tab.bounding_box(css(hall))
+    for control in tab.bounding_boxes(css("button, input, select")) {
+      expect is_inside(control, screen) and not control.overlaps(board)
+    }
+
+    expect is_inside(board, screen) and board.width > 370.0 and board.height > 170.0
+  }
+
+  tab.tap("Add wall")
+  drag_finger(tab, xy(26, 12), xy(22, 20))
+  drag_finger(tab, xy(25, 20), xy(28, 17))
+  drag_finger(tab, xy(14, 4), xy(14, 4))
+  tab.tap("Water")
+  drag_finger(tab, xy(14, 8), xy(24, 4))
+  tab.tap("Name")
+  tab.type("Name", "Warm spray")
+  tab.tap("Save")
+  expect listed(tab) == ["Warm spray, 0 stars: Draft"]
+  expect saved_plans(tab)[0].pieces == [
+    Piece.nozzle(place(14, 4), :water, 0, 56, 160),
+    :brush(place(40, 20), :clockwise, 40),
+    :pillar(place(44, 3), 20),
+    :wall(place(19, 20), place(28, 17)),
+  ]
+
+  tab.tap("Drive")
+  tab.finger_down("Throttle", 20, 20)
+  wait(6.3s)
+  expect tab.texts(css(".verdict h2, .verdict strong")) == ["You missed 15 spots", "6.17 s"]
+}
+
+test "a finger can select a piece in each corner of the grid" {
+  (width, height) = each((800, 370), (390, 800))
+  corners = [place(0, 0), place(52, 0), place(0, 24), place(52, 24)]
+  plan = Plan { ..empty_plan, pieces: corners.map(corner => Piece.pillar(corner, 10)) }
+  tab = open_on_phone(width, height)
+  tab.store(:local, "bays", saved_text([("Corners", plan)]))
+  choose(tab, "Corners")
+  tab.tap("Edit")
+  wait(600ms)
+  for corner in corners {
+    drag_finger(tab, corner.point(), corner.point())
+    expect (tab.value("X"), tab.value("Y")) == ("{corner.x / 2}", "{corner.y / 2}")
+  }
+}
