@@ -1,5 +1,6 @@
 // The player's own bays, with their records and pars.
 import json { Json }
+import ./link { SharedBay }
 import ./plan { Design }
 import ./score { Score }
 
@@ -108,6 +109,38 @@ pub fn Shelf.enter(edit self, id: Str, design: Design, score: Record) -> Bool {
   if bay.best is some(best) and not score.beats(best) { return true }
   bay.best = score
   true
+}
+
+// Takes in a bay from a link, and returns the id of the bay to choose. That's none if there's no
+// room.
+pub fn Shelf.receive(edit self, new_id: Str, shared: SharedBay) -> Text? {
+  require not @bays.has(new_id)
+
+  // No link alters a bay that's already here.
+  claim every id, bay in (old self).bays { @bays.get(id) == bay }
+
+  spec is_known = any _, bay in (old self).bays { bay.design.is_same_as(shared.design) }
+  claim if is_known {
+    identical(self, old self)
+      and result is some(id)
+      and @bays.get(id) is some(bay)
+      and bay.design.is_same_as(shared.design)
+  } else if (old self).bays.size == 12 {
+    identical(self, old self) and result is none
+  } else {
+    result == new_id
+      and differs_only_at(new_id, old self, self)
+      and @bays.get(new_id)
+        == MyBay { name: shared.name, design: shared.design, sent_par: shared.par, best: none }
+  }
+
+  for id, bay in @bays {
+    if bay.design.is_same_as(shared.design) { return id }
+  }
+
+  if @is_full() { return none }
+  @bays[new_id] = MyBay { name: shared.name, design: shared.design, sent_par: shared.par }
+  new_id
 }
 
 // Each bay is saved on a line of its own, so that no damage to one stops the others being read.

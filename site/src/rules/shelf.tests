@@ -56,6 +56,27 @@ test "a 13th bay is refused until one is deleted, and the rest keep their order"
   expect shelf.bays.keys().join(" ") == "0 2 3 4 5 6 7 8 9 10 11 new"
 }
 
+test "a bay from a link keeps its sender's par until its layout changes" {
+  var shelf = shelf_of(1)
+  expect shelf.receive("new", SharedBay { name: "Dare", design: empty_plan, par: 7 }) == "new"
+  for ticks in [701, 500] {
+    expect shelf.enter("new", empty_plan, Score { missed: 0, ticks })
+    expect shelf.bay("new").par() == 7
+  }
+
+  shelf.save("new", "Renamed", empty_plan, false)
+  expect shelf.bay("new").par() == 7
+  shelf.save("new", "Renamed", plan_of(:burst), true)
+  expect shelf.bay("new") == MyBay { name: "Renamed", design: plan_of(:burst) }
+}
+
+test "a link to a layout that's here, even in a draft or in another order, changes nothing" {
+  var shelf = shelf_of(each(2, 12))
+  before = copy shelf
+  design = Plan { ..plan_of(:learner), pieces: plan_of(:learner).pieces.reversed() }
+  expect shelf.receive("new", SharedBay { name: "Dare", design, par: 7 }) == "0" and shelf == before
+}
+
 test "a name has 1 to 24 characters, however many bytes they take" {
   expect Name.of("") is none and Name.of("x".repeat(25)) is none
   expect Name.of("x") is not none and Name.of("🦆".repeat(24)) is not none
