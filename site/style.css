@@ -137,6 +137,9 @@ h1, h2 { margin: 0; font-style: italic; font-weight: 900; letter-spacing: -0.03e
 /* Dialogs */
 
 dialog { border: 2px solid var(--edge); background: var(--slate) }
+.share p { overflow-wrap: anywhere }
+.share input { width: 100%; border-color: var(--edge); background: var(--night); text-overflow: ellipsis }
+.share [role="status"] { min-height: 1lh; margin: 0; color: #9dffc4 }
 
 /* The strip */
 

@@ -10,6 +10,7 @@ import ./views/coach { Briefing, Coach }
 import ./views/editor { Editor, Job }
 import ./views/inspection { Inspection }
 import ./views/menu { Menu }
+import ./views/sharing { LinkOpener, ShareDialog }
 import ./views/strip { Strip }
 import ./views/touch_pad { TouchPad }
 
@@ -68,5 +69,7 @@ view Game() {
     <Strip/>
     if game.phase == :paused { <PauseDialog/> }
     if game.phase == :finished { <Inspection run={game.run} venue={game.venue}/> }
+    <ShareDialog/>
+    <LinkOpener/>
   </main>
 }

@@ -1,7 +1,10 @@
 // The shelf that the browser keeps. Each change is made to what was last saved, by any tab.
+import page
 import storage
+import ./rules/link { SharedBay }
 import ./rules/plan { Design }
 import ./rules/shelf { Name, Record, Shelf, read_shelf, write_shelf }
+import ./rules/venue { Venue }
 
 live saved = storage.slot("bays", Shelf(), from_text: read_shelf, to_text: write_shelf)
 pub live shelf = @saved.value
@@ -14,4 +17,11 @@ pub fn delete(id: Str) { @saved.change(it => it.delete(id)) }
 
 pub fn enter(id: Str, design: Design, score: Record) -> Bool {
   @saved.change(it => it.enter(id, design, score))
+}
+
+// Returns the bay to choose, or none if there's no room for it.
+pub fn receive(shared: SharedBay) -> Venue? {
+  new_id = page.uuid()
+  id = try @saved.change(it => it.receive(new_id, shared))
+  :mine(id, try @shelf.bays.get(id))
 }

@@ -19,14 +19,14 @@ test "a bay is a draft until it's washed spotless, and then its par is its best 
   expect tab.is_visible(role(:img, "1 of 3 stars"))
   expect tab.texts(css("dialog button")) == ["All bays", "Wash again"]
   tab.click("All bays")
-  expect listed(tab) == ["Mine, 1 star: Draft · 3 missed in 6.34 s"]
+  expect listed(tab) == ["Mine, 1 star: Draft · 3 missed in 6.34 s"] and not tab.is_visible("Share")
 
   tab.click("Drive")
   drive_spotless(tab, :learner)
   expect tab.texts(css(".verdict :is(h2, strong, p, .badge)"))
     == ["Spotless!", "6.78 s", "That’s inside the par of 7 s. The duck is proud.", "New best"]
   expect tab.is_visible(role(:img, "3 of 3 stars"))
-  expect tab.texts(css("dialog button")) == ["All bays", "Wash again"]
+  expect tab.texts(css("dialog button")) == ["All bays", "Share", "Wash again"]
   tab.reload()
   expect listed(tab) == ["Mine, 3 stars: Par 7 s · Spotless in 6.78 s"]
   expect tab.texts(css(".bays small")).first() == "Par 20 s"

@@ -9,6 +9,7 @@ import ../rules/run { Run, clock_text }
 import ../rules/score { inspect, misses_for_a_star }
 import ../rules/venue { Venue }
 import ./panel_art { PanelArt }
+import ./sharing { ShareButton }
 import ./stars { Stars }
 
 table finding(stage: Stage) -> Str {
@@ -77,6 +78,7 @@ pub view Inspection(run: Run, venue: Venue) {
     </div>
     <footer class.just-up={@is_just_up}>
       <button on.click={game.choose(venue)}>"All bays"</button>
+      if game.is_recorded and venue is :mine(_, bay) { <ShareButton bay={bay}/> }
       <button class.primary={@next_bay is none} on.click={game.start(venue)}>"Wash again"</button>
       if @next_bay is some(next) {
         <button class="primary" on.click={game.start(next)}>"Next bay"</button>

@@ -10,6 +10,7 @@ import ../rules/run { clock_text }
 import ../rules/score { Score }
 import ../rules/shelf { MyBay, most_bays }
 import ./editor { Job }
+import ./sharing { ShareButton }
 import ./stars { Stars }
 
 pub view Menu(on.edit: Job) {
@@ -88,6 +89,7 @@ view MyBays(on.edit: Job) {
         <Icon name={icons.pencil}/>
         "Edit"
       </button>
+      <ShareButton bay={bay}/>
       <button on.click={ask_to_delete(id, bay.name)}><Icon name={icons.trash_2}/>"Delete"</button>
     }
   </div>
