@@ -71,13 +71,13 @@ h1, h2 { margin: 0; font-style: italic; font-weight: 900; letter-spacing: -0.03e
 .mine em { font-style: normal; font-weight: 700; color: var(--brush) }
 
 @media (width >= 65rem) and (height >= 45rem) {
-  .mine { flex-wrap: wrap }
+  .mine { flex-wrap: wrap; max-height: 10rem; scroll-padding: 0.25rem }
 }
 
 /* The dashboard */
 
 .dashboard { display: flex; align-items: center; gap: 2rem; padding: 0.6rem 1.25rem 0 }
-.dashboard h1 { flex: 1; font-size: 1.4rem; color: var(--water) }
+.dashboard h1 { flex: 1; overflow: hidden; text-overflow: ellipsis; white-space: nowrap; font-size: 1.4rem; color: var(--water) }
 .dashboard p { display: flex; align-items: baseline; gap: 0 0.5rem; margin: 0; white-space: nowrap }
 .dashboard b { font-size: 1.7rem; font-weight: 800; font-variant-numeric: tabular-nums }
 .dashboard small { color: var(--mist) }
@@ -137,7 +137,8 @@ h1, h2 { margin: 0; font-style: italic; font-weight: 900; letter-spacing: -0.03e
 /* Dialogs */
 
 dialog { border: 2px solid var(--edge); background: var(--slate) }
-.share p { overflow-wrap: anywhere }
+:is(.share, .refusal, .confirm) h2 { margin-bottom: 0.5rem; font-size: 1.3rem }
+.share p, .confirm h2, .verdict small { overflow-wrap: anywhere }
 .share input { width: 100%; border-color: var(--edge); background: var(--night); text-overflow: ellipsis }
 .share [role="status"] { min-height: 1lh; margin: 0; color: #9dffc4 }
 
@@ -282,6 +283,10 @@ dialog.inspection { display: flex; flex-direction: column; gap: 0; width: min(46
   .strip .stage-clean { padding-bottom: 1lh }
 }
 
+@media (width < 48rem) {
+  .mine-bar button svg { display: none }
+}
+
 @media (width < 40rem) {
   .menu { grid-template-columns: minmax(0, 1fr); padding-inline: 0.75rem }
   .menu .start { grid-area: auto; padding-block: 0.35rem }
@@ -290,7 +295,6 @@ dialog.inspection { display: flex; flex-direction: column; gap: 0; width: min(46
   .mine-bar { gap: 0.3rem }
   .mine-bar h2 { display: grid; margin-right: auto; font-size: 1rem; line-height: 1.1 }
   .mine-bar button { padding-inline: 0.5rem; font-size: 0.875rem }
-  .mine-bar button svg { display: none }
   .editor h1 { display: none }
   .add button { gap: 0.15rem; padding-inline: 0.45rem; font-size: 0.875rem }
   .dashboard { gap: 1rem; padding-inline: 0.75rem 0.25rem }
