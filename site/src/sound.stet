@@ -71,7 +71,9 @@ fn play_engine_and_spray(run: Run) {
   engine.frequency.set_target_at_time(pitch, context.current_time, 0.05)
   splashes = run.fans.sum(fan => fan.jets.count(jet => jet.panel is not none)) + run.rubs.size * 8
   hum.gain.set_target_at_time(0.06, context.current_time, 0.05)
-  hiss.gain.set_target_at_time(F64(splashes) * 0.003, context.current_time, 0.05)
+
+  // No built-in bay gets this loud, but two dozen nozzles would be five times louder.
+  hiss.gain.set_target_at_time(min(F64(splashes) * 0.003, 0.2), context.current_time, 0.05)
 }
 
 pub fn hush() {
