@@ -3,6 +3,7 @@ import browser
 import widgets/dialog
 import ./game
 import ./input
+import ./my_bays
 import ./paint/scene
 import ./sound
 import ./views/bars { Dashboard, PauseDialog }
@@ -13,6 +14,10 @@ import ./views/menu { Menu }
 import ./views/sharing { LinkOpener, ShareDialog }
 import ./views/strip { Strip }
 import ./views/touch_pad { TouchPad }
+
+// No bay is deleted, and no record is cleared, until the player has said yes.
+claim before my_bays.delete(_) { dialog.confirm returned true }
+claim before my_bays.save(_, _, _, may_clear) { not may_clear or dialog.confirm returned true }
 
 // A longer gap between frames is a stall, and the game doesn't try to catch up with it.
 const longest_frame_ms = 125.0

@@ -7,7 +7,7 @@ import ./panels { Panel }
 import ./shapes { Solid }
 import ./spray { Liquid, Nozzle }
 import ./van { Van }
-import ./vector { Vector, xy }
+import ./vector { Pose, Vector, xy }
 
 pub const most_pieces = 24
 
@@ -75,12 +75,18 @@ pub fn Piece.fixture(self) -> Fixture {
 }
 
 // All of the floor that a piece takes up.
-pub fn Piece.solids(self) -> List<Solid> {
+fn Piece.solids(self) -> List<Solid> {
   match @fixture() {
     :nozzle(nozzle) => [nozzle.post(), nozzle.spout()]
     :brush(brush) => [brush.bristles()]
     :obstacle(solid) => [solid]
   }
+}
+
+fn Piece.touches(self, van: Pose) -> Bool { not @solids().all(solid => is_apart_from(van, solid)) }
+
+fn Piece.is_short_wall(self) -> Bool {
+  self is :wall(from, to) and (to.point() - from.point()).length() < 1.0
 }
 
 // No two different pieces have the same rank.
@@ -109,6 +115,13 @@ pub fn Plan.is_same_as(self, other: Plan) -> Bool {
 
 pub fn Plan.layout(self) -> Layout { lay_out(@start, @door, @sorted_pieces()) }
 
+// A record that's kept for the "same" plan is never shown for one that drives differently.
+pub proof fn same_plans_lay_out_alike(one: Plan, other: Plan) {
+  require one.is_same_as(other)
+
+  claim identical(one.layout(), other.layout())
+}
+
 fn lay_out(start: Place, door: DoorRow, pieces: [Piece]) -> Layout {
   var layout = Layout { start: start.point(), exit: exit_at(door), nozzles: [], brushes: [] }
   for piece in pieces {
@@ -126,6 +139,13 @@ fn lay_out(start: Place, door: DoorRow, pieces: [Piece]) -> Layout {
 pub type Fault = van_outside | in_the_way(index: Int) | short_wall(index: Int)
 
 pub fn Plan.faults(self) -> List<Fault> {
+  // In a Design, no piece touches the van, and no wall is under a meter long.
+  claim if result.is_empty() {
+    every piece in @pieces {
+      not piece.is_short_wall() and not piece.touches(Van { position: @start.point() }.pose())
+    }
+  }
+
   van = Van { position: @start.point() }.pose()
   hall = lay_out(@start, @door, [])
   var faults = List<Fault>()
@@ -136,13 +156,8 @@ pub fn Plan.faults(self) -> List<Fault> {
   if not is_inside { faults.push(:van_outside) }
 
   for index, piece in @pieces {
-    if not piece.solids().all(solid => is_apart_from(van, solid)) {
-      faults.push(:in_the_way(index))
-    }
-
-    if piece is :wall(from, to) and (to.point() - from.point()).length() < 1.0 {
-      faults.push(:short_wall(index))
-    }
+    if piece.touches(van) { faults.push(:in_the_way(index)) }
+    if piece.is_short_wall() { faults.push(:short_wall(index)) }
   }
 
   faults

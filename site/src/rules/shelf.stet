@@ -29,6 +29,13 @@ pub fn MyBay.par(self) -> Par? {
   if best.missed == 0 { best.whole_seconds() } else { none }
 }
 
+// A par that a player has set is never one that their own record misses.
+pub proof fn an_own_par_can_be_met(bay: MyBay) {
+  require bay.sent_par is none, bay.par() is not none
+
+  claim bay.best is some(best) and best.stars(bay.par()) == 3
+}
+
 // The key is an id that a bay keeps for good, since names change and needn't be unique.
 pub type Shelf { pub readonly bays: Map<Text, MyBay> = Map() }
   claim @bays.size <= 12

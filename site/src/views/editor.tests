@@ -330,3 +330,12 @@ test "the keyboard alone builds a bay and drives it, and typing is only typing" 
   hold_keys(tab, ["up"], 1s)
   expect tab.texts(css(".dashboard :is(h1, b)")) == ["Warm spray", "1.00 s", "0/15"]
 }
+
+test "nothing that someone does at random in the editor breaks the page" {
+  set_time_limit(3m)
+  tab = open_mine()
+  tab.set_frame_rate(2)
+  tab.click("Edit")
+  tab.click("Add wall")
+  tab.run_random_steps(40)
+}
