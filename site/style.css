@@ -306,6 +306,11 @@ dialog.inspection { display: flex; flex-direction: column; gap: 0; width: min(46
   .strip li { flex: none; width: calc((100vw - 2.5rem) / 8) }
 }
 
+/* On a short phone, the menu would leave no room for the hall. */
+@media (width < 40rem) and (height < 47rem) {
+  .menu hgroup p, .game:has(.mine) .strip { display: none }
+}
+
 @media (width < 65rem) and (orientation: portrait) {
   .editor { grid-template: "header" "advice" "board" "add" "panel" minmax(0, 1fr) / minmax(0, 1fr); padding: 0.6rem }
   .advice { display: grid; align-items: center; height: 2lh; line-height: 1.25 }

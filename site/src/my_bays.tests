@@ -110,7 +110,7 @@ test "two tabs that finish together in my bays keep each other's records" {
 
 test "with 12 bays on a phone, each can be chosen, and the hall can still be seen" {
   set_time_limit(2m)
-  (width, height) = each((390, 800), (800, 370))
+  (width, height) = each((390, 800), (800, 370), (360, 640))
   screen = BoundingBox { x: 0, y: 0, width: F64(width), height: F64(height) }
   tab = open_on_phone(width, height)
   tab.store(:local, "bays", saved_text(twelve_bays()))
