@@ -6,6 +6,7 @@ drips on the floor and loosens the tires. At the exit, an inspection gives your 
 stars, and a photo of each spot that you missed.
 
 There are four bays. The menu plays a spotless run of the chosen one, and the browser keeps your best.
+You can also build bays of your own, and send them to a friend (see My bays).
 
 | To | Press |
 |-|-|
@@ -101,12 +102,14 @@ sluice it away, and a full tile drains by itself in 45 s.
 
 **The van stays out of walls, pillars, nozzles and brushes' shafts.** It bounces off them, and where
 it's wedged, it stays put until it's driven out. A nozzle's spout stops the van 20 cm from its
-mouth, where the jets start, so a panel that's pressed against it in their line gets wet.
+mouth, where the jets start, so a panel that's pressed against it in their line gets wet. Rows of
+brushes can fling the van too fast to bounce, and then what it hits stops it dead.
 
 - Proved: a tick never takes a van that's clear of them more than 5 cm into one, and never gets a
   nozzle's mouth inside the van. Both are checked on every tick, and a move that fails is undone.
 - Only tested: the geometry that measures those 5 cm, which is compared with walking round the van
-  in generated tight spots, and that each bay starts the van clear, with every mouth outside it.
+  in generated tight spots and in crashes at up to 100 m/s, and that each built-in or generated bay
+  starts the van clear, with every mouth outside it.
   That a pressed panel gets wet is tested in generated crashes. That a wedged van can be driven out
   is tested in just one place, between the pillar and the soap in Back to Front.
 
@@ -134,8 +137,8 @@ three. A bay's record is its cleanest run, and of those the fastest. A saved one
   what Chromium sends to the speakers, before M and for the rest of the run. Nobody has listened.
 
 The handling, the bounces, the brushes' kick, the controls and the inspection's layout are only
-tested, as is the fact that every bay can be washed spotless within its par. Tire marks and flying
-suds are read back from the canvas. No test looks at how the wheels or the duck are drawn.
+tested, as is the fact that each built-in bay can be washed spotless within its par. Tire marks and
+flying suds are read back from the canvas. No test looks at how the wheels or the duck are drawn.
 
 Apart from the 5 cm and the mouths, none of these rules is left to a check at run time. A few indexes
 and sums are, as is that a finished run's score is a possible one, and they would panic if they
@@ -143,8 +146,8 @@ failed. `stet check -v` lists them.
 
 ## My bays
 
-The browser keeps up to 12 bays of your own. A new one begins as an empty hall or as a copy of the
-chosen bay, and is kept once it's saved. Its name has 1 to 24 characters, counted as Unicode code
+The browser keeps up to 12 bays of your own. New begins one as an empty hall, and Copy as a copy of
+the chosen bay. It's kept once it's saved. Its name has 1 to 24 characters, counted as Unicode code
 points, and the editor drops spaces at either end.
 
 | A bay has | Within |
@@ -157,36 +160,86 @@ points, and the editor drops spaces at either end.
 | The door's middle | 4 to 20 m down the east wall, on the grid |
 
 Reaches and radii go in steps of 5 cm. Pieces may overlap, and a nozzle whose mouth is buried throws
-nothing, so it neither lays lather nor sluices it.
+nothing, so it neither lays lather nor sluices it. That's only tested.
+
+| In the editor, to | Use |
+|-|-|
+| Select a piece, the van or the door | A click or a tap, or the list, which also reaches a hidden piece |
+| Move it | A drag, the arrow keys, or X and Y |
+| Adjust it | Its sliders and fields, or the pink handles on a wall's ends and a nozzle's aim |
+| Remove a piece | The bin, Delete or Backspace |
+
+A typed number becomes the nearest that's allowed, and an aim goes round, so -90 is 270. The editor
+is only tested, by mouse, by keyboard alone, and by touch at 800 by 370 and 390 by 800.
 
 **No bay outside those limits is driven,** and nor is one whose van starts outside the hall, against
-its walls, or with a piece touching it or under it. Save is refused, a link gets a message, and a
-saved bay is left out while the others stay. A bay whose record alone is damaged stays, without it.
+its walls, or with a piece touching it or under it. The van's nose may be in the doorway, short of
+the line. Save is refused, a link gets a message, and a saved bay is left out while the others stay.
+It's dropped at the next save. A bay whose record alone is damaged stays, without it.
+
+- The limits are those of the type `Design`, and are checked whenever one is made from the editor, a
+  link or saved text. A run can begin only in a Design or a built-in bay, and the rules above hold
+  in both. Proved: there are never more than 12 bays.
+- Only tested: that the type's limits are the table's, the geometry that says what touches the van,
+  which is compared with walking along generated pieces, and that damage to one saved bay spares the
+  others.
 
 **A record or a par belongs to the layout that it was earned in.** A bay is a draft, with no par and
 no Share, until it's washed spotless. Its par is then its best time, rounded up to a second. A bay
 from a link keeps its sender's par. Saving a changed layout clears both, after a warning if there's
 either to lose. Layouts are the same if their start, door and pieces are, in whatever order the
 pieces were added and whichever way round a wall was drawn. A run in a layout that another tab has
-since changed or deleted gets its report, and earns no record or par.
+since changed or deleted gets its report, and earns no record or par, so in a draft it gets two stars
+at most. Restarting then drives the bay as it's now saved.
 
-**Nothing done to one bay, and no link, alters another.** Two tabs keep each other's bays. Saving an
-edit of a bay that another tab has deleted adds it again.
+- Proved: the par is just that. A save keeps the record and the par exactly when the layout is the
+  same, and a run is entered only in the layout that it's given with. Layouts that count as the same
+  put the same machines in the hall. Nothing is cleared, and no bay is deleted, without a yes.
+- Only tested: which layouts count as the same, that the page enters a run with the layout that it
+  began in, and what the menu and the report show.
+
+**Nothing done to one bay, and no link, alters another.** Two tabs keep each other's bays, unless
+they save within a few milliseconds of each other, since a browser has no lock for that. If both
+edit one bay, the later save wins. Saving an edit of a bay that another tab has deleted adds it again.
+
+- Proved: saving, deleting, entering a run and opening a link leave every other bay as it was.
+- Only tested: that the bays read back from storage as they were, and the two tabs.
 
 **A link gives exactly the bay that was shared:** its name, layout and par. Opening it adds that bay
 and chooses it. If My bays has the layout already, it only chooses that bay, and otherwise it's
-refused if there are 12.
+refused if there are 12. The link is then taken out of the address, so a reload doesn't open it
+again. One that's pasted in during an edit waits until that's over.
+
+- Proved: a draft has no link, any other bay's reads back as that bay, and opening one adds, chooses
+  or refuses just as above.
+- Only tested: that a link with a letter changed or any of its end cut off is refused, and the trip
+  through the address bar. The checksum is against accidents, and anyone can forge a par.
+
+test/largest_bay.py opens a link to a bay of 24 nozzles, drives it in real time, and prints how many
+frames that took.
 
 ## The code
 
 In site/src, rules/ is the whole simulation and has no vars or views. paint/ draws the canvas, and
-views/ is the rest of the page. game.stet, input.stet and sound.stet hold the state. The scripts in
-test/ drive Chromium themselves, since a page test can't change the keyboard's layout or hear sound.
+views/ is the rest of the page. game.stet, my_bays.stet, input.stet and sound.stet hold the state. The
+scripts in test/ drive Chromium themselves, since a page test can't change the keyboard's layout, hear
+sound or run in real time.
+
+A player's bay is a `Plan` (rules/plan.stet), which the editor changes as a `Sketch`, and which is
+saved on the `Shelf` or sent by rules/link.stet once it's a `Design`. saved/ has a copy of the geometry
+that decides that, so `stet check` stops a change to the van's shape that could lose someone's bay.
 
 The demos in rules/demo.stet are key presses that a search found, and the search isn't kept here. A
 change to the handling or a layout needs new ones, and their test will say so. The same goes for
 `botched_wash` in driver.tests, `into_the_mud` in strip.tests and the drive to the pillar in
 run.tests.
 
-The page uses Stet's look, icons and widgets/dialog. It leaves out widgets/shortcuts, which reports
-presses, since driving needs to know which keys are held and when they're let go.
+The page uses Stet's look, icons, widgets/dialog and extra/gestures. It leaves out:
+
+- widgets/shortcuts, which reports presses, since driving needs to know which keys are held and when
+  they're let go.
+- extra/zoomable, since the editor shows the whole hall, and its drags and arrow keys move pieces.
+- widgets/toasts, since a refused link's message has to stay until it's read, and a toast that stays
+  would lie over the driving buttons.
+- widgets/tabs and widgets/menus, since both kinds of bay show at once, and the editor's list is plain
+  text, which a `<select>` shows best on a phone.
