@@ -218,6 +218,26 @@ again. One that's pasted in during an edit waits until that's over.
 test/largest_bay.py opens a link to a bay of 24 nozzles, drives it in real time, and prints how many
 frames that took.
 
+## Trials
+
+Try drives the bay as it stands in the editor, named or not, and even if My bays is full. It's refused
+only for a layout that can't be driven, with the reason, as Save is. A trial has no par and no Share.
+Restart and "Wash again" begin another, and "Back to editor" or Escape at the report ends it.
+
+**The same moves give the same wash and time in a trial as in that bay once it's saved.**
+
+**A trial loses nothing from the editor, and nothing is kept until Save.** The name, the pieces and
+the selection are as they were left. A key that's still held does nothing there until it's pressed
+again, even in a field. A link that's pasted in waits until the edit is over. Cancel discards the
+trials, and leaves the same bay chosen as before.
+
+**A trial belongs to the layout that it was driven in,** as a record does. The editor shows the best
+finished trial of the layout as it stands, so moving a piece hides it and moving the piece back shows
+it again. A report says "New best" if it beats an earlier trial of that layout. Save enters the trial
+that's shown like any other run, so it can be the record and set the par, but it doesn't displace a
+better record or a sender's par in an unchanged layout. The warning before a record is cleared says
+that the bay will be a draft only if it will.
+
 ## The code
 
 In site/src, rules/ is the whole simulation and has no vars or views. paint/ draws the canvas, and
