@@ -113,6 +113,8 @@ pub fn Plan.is_same_as(self, other: Plan) -> Bool {
   @start == other.start and @door == other.door and @sorted_pieces() == other.sorted_pieces()
 }
 
+pub fn Plan.in_standard_order(self) -> Plan { Plan { ..self, pieces: @sorted_pieces() } }
+
 pub fn Plan.layout(self) -> Layout { lay_out(@start, @door, @sorted_pieces()) }
 
 // A record that's kept for the "same" plan is never shown for one that drives differently.
