@@ -53,8 +53,17 @@ fn press_key(event: KeyEvent) {
 // What the editor has been opened on, while it's open.
 var job: Job? = none
 
+fn end_edit() {
+  @job = none
+  game.discard_trials()
+}
+
 view Page() {
-  if @job is some(job) { <Editor job={job} on.close={@job = none}/> } else { <Game/> }
+  if @job is some(job) {
+    <Editor job={job} on.close={end_edit()}><Game/></Editor>
+  } else {
+    <Game/>
+  }
   <div class="dark"><dialog.ConfirmDialog/></div>
 }
 
@@ -75,6 +84,7 @@ view Game() {
     if game.phase == :paused { <PauseDialog/> }
     if game.phase == :finished { <Inspection run={game.run} venue={game.venue}/> }
     <ShareDialog/>
-    <LinkOpener/>
+    // A trial is part of an edit, and a link waits until that's over.
+    if @job is none { <LinkOpener/> }
   </main>
 }

@@ -4,8 +4,10 @@ import ./input
 import ./my_bays
 import ./paint/effects { Effects }
 import ./rules/demo
+import ./rules/plan { Design }
 import ./rules/run { Run }
 import ./rules/score { Records, Score, inspect, read_records }
+import ./rules/trials { Trials }
 import ./rules/van { Controls, tick_seconds }
 import ./rules/venue { Venue }
 import ./sound
@@ -20,6 +22,12 @@ pub var effects = Effects()
 
 // The player's own bays have no demo.
 pub live is_parked = @phase == :choosing and @venue is :mine(_, _)
+
+pub live is_trial = @venue is :trial(_)
+
+// The trials of the edit that's under way, and the bay that was chosen before them.
+pub var trials = Trials()
+var venue_before_trials = Venue.built_in(:learner)
 
 live saved = storage.slot("records", Records {}, from_text: read_records)
 pub live records = @saved.value
@@ -38,6 +46,16 @@ pub fn start(venue: Venue) {
   sound.wake()
   begin(venue, :driving)
 }
+
+pub fn start_trial(design: Design) {
+  @venue_before_trials = @venue
+  start(:trial(design))
+}
+
+// This leads from a trial to the editor, and from any other run to the menu.
+pub fn leave() { choose(if @is_trial { @venue_before_trials } else { @venue }) }
+
+pub fn discard_trials() { @trials = Trials() }
 
 fn begin(venue: Venue, first_phase: Phase) {
   @venue = venue.latest(my_bays.shelf) else return choose(:built_in(:learner))
@@ -106,6 +124,7 @@ fn best_so_far() -> Score? {
   match try @venue.latest(my_bays.shelf) {
     :built_in(bay) => @records.best(bay)
     :mine(_, bay) => bay.best
+    :trial(design) => @trials.best_in(design)
   }
 }
 
@@ -116,6 +135,10 @@ fn record(verdict: Score) -> Bool {
       true
     }
     :mine(id, bay) => my_bays.enter(id, bay.design, verdict)
+    :trial(design) => {
+      @trials.enter(design, verdict)
+      true
+    }
   }
 }
 

@@ -1,15 +1,16 @@
-// A bay of either kind, as it was when it was chosen.
+// A bay of either kind, as it was when it was chosen, or a layout that's tried from the editor.
 import ./bays { Bay }
-import ./plan { Plan, plan_of }
+import ./plan { Design, Plan, plan_of }
 import ./run { Run }
 import ./shelf { MyBay, Shelf }
 
-pub type Venue = built_in(Bay) | mine(id: Text, bay: MyBay)
+pub type Venue = built_in(Bay) | mine(id: Text, bay: MyBay) | trial(Design)
 
 pub fn Venue.title(self) -> Text {
   match self {
     :built_in(bay) => bay.title
     :mine(_, bay) => bay.name
+    :trial(_) => "Trial"
   }
 }
 
@@ -17,6 +18,7 @@ pub fn Venue.par(self) -> Int? {
   match self {
     :built_in(bay) => bay.par
     :mine(_, bay) => bay.par()
+    :trial(_) => none
   }
 }
 
@@ -24,6 +26,7 @@ pub fn Venue.plan(self) -> Plan {
   match self {
     :built_in(bay) => plan_of(bay)
     :mine(_, bay) => bay.design
+    :trial(design) => design
   }
 }
 
@@ -31,6 +34,7 @@ pub fn Venue.new_run(self) -> Run {
   match self {
     :built_in(bay) => Run(bay)
     :mine(_, bay) => Run.in_design(bay.design)
+    :trial(design) => Run.in_design(design)
   }
 }
 

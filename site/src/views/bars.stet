@@ -14,7 +14,11 @@ pub view Dashboard() {
     <p>
       <b role="timer">{clock_text(game.run.ticks)}</b>
       <small>
-        if game.venue.par() is some(par) { "par {par} s" } else { "draft" }
+        match game.venue.par() {
+          some(par) => "par {par} s"
+          none if game.is_trial => "no par"
+          none => "draft"
+        }
       </small>
     </p>
     <p class="tally"><b>"{game.run.body.clean_count()}/{panel_count}"</b> <small>"clean"</small></p>
@@ -36,6 +40,12 @@ pub view Dashboard() {
   </header>
 }
 
+pub view LeaveButton() {
+  <button on.click={game.leave()}>
+    if game.is_trial { "Back to editor" } else { "All bays" }
+  </button>
+}
+
 pub view PauseDialog() {
   <dialog.Dialog
     class="pause"
@@ -51,7 +61,7 @@ pub view PauseDialog() {
     <h2>"Paused"</h2>
     <Briefing/>
     <footer>
-      <button on.click={game.choose(game.venue)}>"All bays"</button>
+      <LeaveButton/>
       <button class="primary" autofocus on.click={game.resume()}>"Keep driving"</button>
     </footer>
   </dialog.Dialog>

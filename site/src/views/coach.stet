@@ -8,6 +8,7 @@ import ../rules/venue { Venue }
 fn hint(venue: Venue) -> Text {
   match (venue, venue.par()) {
     (:built_in(bay), _) => bay.hint
+    (:trial(_), _) => "Nothing is kept until you go back to the editor and save."
     (_, some(par)) => "This bay has been washed spotless in {par} s or less. Can you match that?"
     (_, none) => "A draft. Wash it spotless to set its par, and then you can share it."
   }

@@ -40,17 +40,19 @@ fn press_key(edit sketch: Sketch, event: KeyEvent) {
 // `id` is the bay to change, or a fresh one for a new bay.
 pub data Job { id: Text, name: Text, plan: Plan }
 
-pub view Editor(job: Job, on.close) {
+// During a trial, `children` is drawn in the editor's place, and its vars wait as they are.
+pub view Editor(job: Job, children: view(), on.close) {
   var name = job.name
   var sketch = Sketch(job.plan)
-  var has_tried = false
+  var has_pressed_save = false
+  var is_try_refused = false
   live fault = @sketch.plan.faults().first()
   live good_name = Name.of(unicode.trim(@name))
   live is_new = not my_bays.shelf.bays.has(job.id)
 
   live problem: Text? = if @fault is some(fault) {
     reason(fault, @sketch)
-  } else if @has_tried and @good_name is none {
+  } else if @has_pressed_save and @good_name is none {
     "Give it a name of 1 to {longest_name} characters."
   } else if @is_new and my_bays.shelf.is_full() {
     "My bays is full. It holds {most_bays}."
@@ -58,16 +60,32 @@ pub view Editor(job: Job, on.close) {
     none
   }
 
+  // If the layout can't be driven, this selects what's at fault.
+  fn checked_design() -> Design? {
+    if @fault is some(fault) { @sketch.select(item_at_fault(fault)) }
+    Design.of(@sketch.plan)
+  }
+
+  fn try_out() {
+    @is_try_refused = @fault is not none
+    if checked_design() is some(design) { game.start_trial(design) }
+  }
+
   action save() {
     skip if running
 
-    @has_tried = true
-    if @fault is some(fault) { return @sketch.select(item_at_fault(fault)) }
-    design = Design.of(@sketch.plan) else return
+    @has_pressed_save = true
+    @is_try_refused = false
+    design = checked_design() else return
     title = @good_name else return Window.focus("bay-name")
     bay = await save_after_warning(job.id, title, design) else return
     game.choose(:mine(job.id, bay))
     await on.close()
+  }
+
+  if game.is_trial {
+    children()
+    return
   }
 
   <main class="editor dark" on.keydown={press_key(edit @sketch, event)}>
@@ -80,16 +98,22 @@ pub view Editor(job: Job, on.close) {
         aria-label="Name"
         placeholder="Name your bay"
         autocomplete="off"
-        aria-invalid={@has_tried and @good_name is none}
+        aria-invalid={@has_pressed_save and @good_name is none}
         value={edit @name}
       />
       <button on.click={on.close()}>"Cancel"</button>
+      <button on.click={try_out()}>"Try"</button>
       <button class="primary" on.click={save()}>"Save"</button>
     </header>
     <div class="advice" aria-live="polite">
       if @problem is some(problem) {
         <p class="problem">
-          if @has_tried { <b>"Can’t save. "</b> } {problem}
+          if @is_try_refused and @fault is not none {
+            <b>"Can’t try. "</b>
+          } else if @has_pressed_save {
+            <b>"Can’t save. "</b>
+          }
+          {problem}
         </p>
       } else {
         <p class="keys">

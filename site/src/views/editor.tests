@@ -12,14 +12,14 @@ pub fn saved_plans(tab: BrowserTab) -> List<Plan> {
   saved.bays.map((_, bay) => bay.design)
 }
 
-fn fill(tab: BrowserTab, fields: [(Str, Str)]) {
+pub fn fill(tab: BrowserTab, fields: [(Str, Str)]) {
   for (label, text) in fields {
     tab.type(label, text)
     tab.press("enter")
   }
 }
 
-fn problem(tab: BrowserTab) -> Text { tab.texts(css(".problem")).join("") }
+pub fn problem(tab: BrowserTab) -> Text { tab.texts(css(".problem")).join("") }
 
 // A copy of Learner Lane, with a spotless record.
 pub fn open_mine() -> BrowserTab {
@@ -30,7 +30,7 @@ pub fn open_mine() -> BrowserTab {
   tab
 }
 
-const washed = "3 stars: Par 7 s · Spotless in 6.78 s"
+pub const washed = "3 stars: Par 7 s · Spotless in 6.78 s"
 
 test "a new bay is an empty hall or a copy of the chosen one, and is a draft" {
   tab = open_mine()
@@ -278,7 +278,7 @@ test "a key that's held neither adds a second piece nor deletes a bay" {
 }
 
 // Presses Tab until the target has the focus.
-fn tab_to(tab: BrowserTab, target: Str) {
+pub fn tab_to(tab: BrowserTab, target: Str) {
   for _ in 0..30 {
     if tab.is_focused(target) { return }
     tab.press("tab")
@@ -287,7 +287,7 @@ fn tab_to(tab: BrowserTab, target: Str) {
   expect tab.is_focused(target)
 }
 
-fn press_each(tab: BrowserTab, keys: Str) {
+pub fn press_each(tab: BrowserTab, keys: Str) {
   for key in keys.words() { tab.press(key) }
 }
 

@@ -8,6 +8,7 @@ import ../rules/panels { Panel }
 import ../rules/run { Run, clock_text }
 import ../rules/score { inspect, misses_for_a_star }
 import ../rules/venue { Venue }
+import ./bars { LeaveButton }
 import ./panel_art { PanelArt }
 import ./sharing { ShareButton }
 import ./stars { Stars }
@@ -44,7 +45,7 @@ pub view Inspection(run: Run, venue: Venue) {
   <dialog.AlertDialog
     class="inspection"
     aria-label="Exit inspection"
-    on.close={game.choose(venue)}
+    on.close={game.leave()}
     on.keydown={if input.fresh_press(event) == :restart { game.start(venue) }}
   >
     <div class="findings">
@@ -77,7 +78,7 @@ pub view Inspection(run: Run, venue: Venue) {
       }
     </div>
     <footer class.just-up={@is_just_up}>
-      <button on.click={game.choose(venue)}>"All bays"</button>
+      <LeaveButton/>
       if game.is_recorded and venue is :mine(_, bay) { <ShareButton bay={bay}/> }
       <button class.primary={@next_bay is none} on.click={game.start(venue)}>"Wash again"</button>
       if @next_bay is some(next) {

@@ -1,0 +1,117 @@
+// Trying a bay from the editor, through the whole page.
+import test_tabs { BrowserTab, css, role, wait }
+import ./driver { choose, chosen, clock, drive_spotless, hold_keys, listed, open_game, open_with }
+import ./driver { saved_text, twelve_bays }
+import ./rules/link { good_link, odd_name }
+import ./rules/plan { empty_plan }
+import ./views/editor { fill, problem }
+
+with test_tabs
+
+// As in "You missed 3 spots, 6.34 s, ★".
+fn report(tab: BrowserTab) -> Text {
+  (tab.texts(css(".verdict :is(h2, strong)")) + tab.texts(css(".verdict .stars b"))).join(", ")
+}
+
+fn saved(tab: BrowserTab) -> List<Text?> {
+  [tab.stored(:local, "bays"), tab.stored(:local, "records")]
+}
+
+fn drive_straight_out(tab: BrowserTab) { hold_keys(tab, ["up"], 6.5s) }
+
+test "a trial needs no name, has no par and no Share, and keeps nothing" {
+  set_time_limit(2m)
+  tab = open_game()
+  tab.click("Copy")
+  tab.click("Try")
+  expect tab.texts(css(".dashboard :is(h1, small)")) == ["Trial", "no par", "clean"]
+  expect tab.count(css(".strip li")) == 15
+  drive_straight_out(tab)
+  expect report(tab) == "You missed 3 spots, 6.34 s, ★"
+  expect tab.texts(css(".verdict :is(small, p, .badge)"))
+    == ["Exit inspection · Trial", "Nearly. A spotless van gets the second star."]
+  expect tab.texts(css("dialog button")) == ["Back to editor", "Wash again"]
+  tab.click("Back to editor")
+  expect tab.value("Name") == "" and problem(tab) == ""
+  tab.click("Cancel")
+  expect listed(tab).is_empty() and tab.texts(css(".bays small"))[0] == "Par 20 s"
+  expect saved(tab) == [none, none]
+}
+
+test "the same moves give the same wash and time in a trial as in the saved bay" {
+  set_time_limit(2m)
+  tab = open_game()
+  tab.click("Copy")
+  tab.type("Name", "Mine")
+  tab.click("Try")
+  drive_spotless(tab, :learner)
+  expect report(tab) == "Spotless!, 6.78 s, ★★"
+  tab.click("Back to editor")
+  tab.click("Save")
+  tab.click("Drive")
+  drive_spotless(tab, :learner)
+  expect report(tab) == "Spotless!, 6.78 s, ★★★"
+}
+
+test "Restart begins another trial, and the pause leads back to the editor as it was left" {
+  tab = open_game()
+  choose(tab, "Lopsided")
+  tab.click("New")
+  tab.type("Name", " Half a name ")
+  tab.click("Add brush")
+  tab.click("Add wall")
+  tab.type("Selected", "Brush 1")
+  fill(tab, [("X", "40"), ("Radius", "2.35")])
+  before = tab.screen()
+
+  tab.click("Try")
+  hold_keys(tab, ["up"], 1s)
+  tab.click("Restart")
+  expect clock(tab) == "0.00 s" and tab.is_visible("Trial")
+  tab.click("Pause")
+  expect tab.texts(css("dialog button")) == ["Back to editor", "Keep driving"]
+  tab.click("Back to editor")
+  expect tab.screen() == before and tab.is_focused("The hall")
+  expect ["Name", "X", "Radius"].map(label => tab.value(label)) == [" Half a name ", "40", "2.35"]
+
+  tab.click("Cancel")
+  expect chosen(tab) == ["Lopsided"]
+  tab.click("Drive")
+  tab.click("Pause")
+  expect tab.texts(css("dialog button")) == ["All bays", "Keep driving"]
+}
+
+test "Try is refused for a layout that can't be driven, but not for a full shelf" {
+  tab = open_with(twelve_bays()[1..])
+  tab.click("New")
+  tab.store(:local, "bays", saved_text(twelve_bays()))
+  tab.click("Add pillar")
+  fill(tab, [("X", "4")])
+  tab.type("Selected", "The door")
+  for (button, refusal) in [("Try", "Can’t try."), ("Save", "Can’t save."), ("Try", "Can’t try.")] {
+    tab.click(button)
+    expect problem(tab) == "{refusal} Pillar 1 is touching the van or under it."
+    expect tab.value("X") == "4" and not tab.is_visible("Trial")
+  }
+
+  fill(tab, [("X", "20")])
+  tab.type("Name", "Spare")
+  expect problem(tab) == "Can’t save. My bays is full. It holds 12."
+  tab.click("Try")
+  expect tab.is_visible("Trial")
+}
+
+test "a link that's pasted in during a trial waits until the edit is over" {
+  tab = open_game()
+  tab.click("New")
+  tab.type("Name", "Unfinished")
+  tab.click("Try")
+  tab.visit("/#{good_link()}")
+  hold_keys(tab, ["up"], 1s)
+  expect tab.is_visible("Trial") and clock(tab) == "1.00 s"
+  tab.click("Pause")
+  tab.click("Back to editor")
+  expect tab.value("Name") == "Unfinished" and saved(tab) == [none, none]
+  tab.click("Save")
+  expect listed(tab) == ["Unfinished, 0 stars: Draft", "{odd_name}, 0 stars: Par 7 s"]
+}
