@@ -49,6 +49,18 @@ pub fn fresh_press(event: KeyEvent) -> Command? {
   none
 }
 
+// The keys that have been pressed in the editor since `release_all`.
+var pressed_afresh = Set<Text>()
+
+// Whether a key is only repeating because it's held from before, as from a trial. If so, the
+// browser doesn't type it or step a field with it either.
+pub fn swallow_if_left_over(event: KeyEvent) -> Bool {
+  if not event.repeat { @pressed_afresh.add(event.code) }
+  if @pressed_afresh.has(event.code) { return false }
+  event.prevent_default()
+  true
+}
+
 // Two keys can hold the same control, so each is tracked by itself.
 var held = Map<Text, Control>()
 
@@ -66,4 +78,8 @@ fn axis(negative: Bool, positive: Bool) -> Axis {
 
 pub fn hold(holder: Str, control: Control) { @held[holder] = control }
 pub fn release(holder: Str) { _ = @held.swap_remove(holder) }
-pub fn release_all() { @held.clear() }
+
+pub fn release_all() {
+  @held.clear()
+  @pressed_afresh.clear()
+}

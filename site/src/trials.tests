@@ -4,7 +4,7 @@ import ./driver { choose, chosen, clock, drive_spotless, hold_keys, listed, open
 import ./driver { saved_text, twelve_bays }
 import ./rules/link { good_link, odd_name }
 import ./rules/plan { empty_plan }
-import ./views/editor { fill, problem }
+import ./views/editor { fill, press_each, problem, tab_to }
 
 with test_tabs
 
@@ -114,4 +114,73 @@ test "a link that's pasted in during a trial waits until the edit is over" {
   expect tab.value("Name") == "Unfinished" and saved(tab) == [none, none]
   tab.click("Save")
   expect listed(tab) == ["Unfinished, 0 stars: Draft", "{odd_name}, 0 stars: Par 7 s"]
+}
+
+fn repeat_key(tab: BrowserTab, key: Str) {
+  for _ in 0..3 { tab.key_repeat(key) }
+}
+
+test "the keyboard alone tries a bay, and a key that's still held from driving moves nothing" {
+  set_time_limit(3m)
+  tab = open_game()
+  tab_to(tab, "New")
+  tab.press("enter")
+  tab_to(tab, "Add pillar")
+  tab.press("enter")
+  tab_to(tab, "X")
+  press_each(tab, "2 0 tab 3")
+  tab_to(tab, "Try")
+  tab.press("enter")
+  hold_keys(tab, ["up"], 2s)
+  tab.press("r")
+  hold_keys(tab, ["up"], 2s)
+  expect clock(tab) == "2.00 s"
+  tab.press("p")
+  tab_to(tab, "Back to editor")
+  tab.press("enter")
+
+  tab_to(tab, "Try")
+  tab.press("space")
+  tab.key_down("up")
+  wait(6.3s)
+  expect report(tab) == "You missed 15 spots, 6.17 s, "
+  tab.key_repeat("up")
+  tab.press("escape")
+  repeat_key(tab, "up")
+  expect ["X", "Y", "Radius"].map(label => tab.value(label)) == ["20", "3", "1"]
+
+  // Once it's pressed afresh, it moves the pillar, and goes on doing so while it's held.
+  tab.key_up("up")
+  tab.key_down("up")
+  repeat_key(tab, "up")
+  expect tab.value("Y") == "1"
+}
+
+test "a key that's still held from driving does nothing in a field or on a button either" {
+  set_time_limit(2m)
+  keys = ["up", "right", "w", "r", "space"]
+  tab = open_game()
+  tab.click("New")
+  tab.click("Add pillar")
+
+  // That these were once pressed in the editor doesn't let them through after the trial.
+  for key in keys { tab.press_in("The hall", key) }
+  before = tab.screen()
+  tab.click("Try")
+  for key in keys { tab.key_down(key) }
+  tab.click("Pause")
+  tab.click("Back to editor")
+  for target in ["Name", "Selected", "X", "X slider", "Remove"] {
+    tab.focus(target)
+    for key in keys { tab.key_repeat(key) }
+    expect (target, tab.screen()) == (target, before)
+  }
+
+  for key in keys { tab.key_up(key) }
+  expect ["Name", "X", "Y"].map(label => tab.value(label)) == ["", "26.5", "11.5"]
+
+  tab.focus("X slider")
+  tab.key_down("right")
+  repeat_key(tab, "right")
+  expect tab.value("X") == "28.5"
 }

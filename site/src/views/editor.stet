@@ -21,6 +21,7 @@ fn reason(fault: Fault, sketch: Sketch) -> Text {
 
 // Keys that no field has taken work on whatever is selected.
 fn press_key(edit sketch: Sketch, event: KeyEvent) {
+  if input.swallow_if_left_over(event) { return }
   if event.in_text_field or input.is_for_browser(event) { return }
 
   // This stops a held key from pressing a button again. The editor has no use for a command.

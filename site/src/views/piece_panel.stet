@@ -1,5 +1,6 @@
 // The editor's controls for adding a piece, and for adjusting the selected one.
 import icons { Icon }
+import ../input
 import ../rules/contact { Turning }
 import ../rules/plan { Plan, most_pieces }
 import ../rules/sketch { Item, Kind, Setting, Sketch }
@@ -115,7 +116,10 @@ view Dial(setting: Setting, units: F64, on.set: F64) {
       step={setting.in_units(1)}
       value={units}
       on.input={on.set(value)}
-      on.keydown={event.stop_propagation()}
+      on.keydown={
+        _ = input.swallow_if_left_over(event)
+        event.stop_propagation()
+      }
     />
     <input
       type="number"
