@@ -101,6 +101,7 @@ h1, h2 { margin: 0; font-style: italic; font-weight: 900; letter-spacing: -0.03e
 .advice { grid-area: advice; min-height: 1lh; font-size: 0.95rem; text-align: center; color: var(--mist) }
 .advice p { margin: 0; max-width: none }
 .advice .problem { color: #ff9c9c }
+.advice .best-trial { font-weight: 700; color: var(--brush) }
 
 .board { grid-area: board; position: relative; border-radius: var(--radius); touch-action: none; user-select: none; -webkit-user-select: none }
 .board > * { position: absolute; width: 100%; height: 100% }

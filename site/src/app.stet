@@ -17,7 +17,7 @@ import ./views/touch_pad { TouchPad }
 
 // No bay is deleted, and no record is cleared, until the player has said yes.
 claim before my_bays.delete(_) { dialog.confirm returned true }
-claim before my_bays.save(_, _, _, may_clear) { not may_clear or dialog.confirm returned true }
+claim before my_bays.save(_, _, _, may_clear, _) { not may_clear or dialog.confirm returned true }
 
 // A longer gap between frames is a stall, and the game doesn't try to catch up with it.
 const longest_frame_ms = 125.0

@@ -4,13 +4,14 @@ import storage
 import ./rules/link { SharedBay }
 import ./rules/plan { Design }
 import ./rules/shelf { Name, Record, Shelf, read_shelf, write_shelf }
+import ./rules/trials { Trials }
 import ./rules/venue { Venue }
 
 live saved = storage.slot("bays", Shelf(), from_text: read_shelf, to_text: write_shelf)
 pub live shelf = @saved.value
 
-pub fn save(id: Str, name: Name, design: Design, may_clear: Bool) {
-  @saved.change(it => it.save(id, name, design, may_clear))
+pub fn save(id: Str, name: Name, design: Design, may_clear: Bool, trials: Trials) {
+  @saved.change(it => it.save_with_trials(id, name, design, may_clear, trials))
 }
 
 pub fn delete(id: Str) { @saved.change(it => it.delete(id)) }

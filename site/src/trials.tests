@@ -2,9 +2,10 @@
 import test_tabs { BrowserTab, css, role, wait }
 import ./driver { choose, chosen, clock, drive_spotless, hold_keys, listed, open_game, open_with }
 import ./driver { saved_text, twelve_bays }
-import ./rules/link { good_link, odd_name }
-import ./rules/plan { empty_plan }
-import ./views/editor { fill, press_each, problem, tab_to }
+import ./rules/link { good_link, link_to, odd_name }
+import ./rules/plan { empty_plan, place, plan_of, with_piece }
+import ./rules/shelf { MyBay }
+import ./views/editor { fill, open_mine, press_each, problem, saved_plans, tab_to, washed }
 
 with test_tabs
 
@@ -12,6 +13,8 @@ with test_tabs
 fn report(tab: BrowserTab) -> Text {
   (tab.texts(css(".verdict :is(h2, strong)")) + tab.texts(css(".verdict .stars b"))).join(", ")
 }
+
+fn best_trial(tab: BrowserTab) -> Text { tab.texts(css(".best-trial")).join("") }
 
 fn saved(tab: BrowserTab) -> List<Text?> {
   [tab.stored(:local, "bays"), tab.stored(:local, "records")]
@@ -33,9 +36,14 @@ test "a trial needs no name, has no par and no Share, and keeps nothing" {
   expect tab.texts(css("dialog button")) == ["Back to editor", "Wash again"]
   tab.click("Back to editor")
   expect tab.value("Name") == "" and problem(tab) == ""
+  expect best_trial(tab) == "Best trial: 3 missed in 6.34 s"
   tab.click("Cancel")
   expect listed(tab).is_empty() and tab.texts(css(".bays small"))[0] == "Par 20 s"
   expect saved(tab) == [none, none]
+
+  // The next edit doesn't inherit it, even with the same layout.
+  tab.click("Copy")
+  expect best_trial(tab) == ""
 }
 
 test "the same moves give the same wash and time in a trial as in the saved bay" {
@@ -138,6 +146,7 @@ test "the keyboard alone tries a bay, and a key that's still held from driving m
   tab.press("p")
   tab_to(tab, "Back to editor")
   tab.press("enter")
+  expect best_trial(tab) == ""
 
   tab_to(tab, "Try")
   tab.press("space")
@@ -148,6 +157,7 @@ test "the keyboard alone tries a bay, and a key that's still held from driving m
   tab.press("escape")
   repeat_key(tab, "up")
   expect ["X", "Y", "Radius"].map(label => tab.value(label)) == ["20", "3", "1"]
+  expect best_trial(tab) == "Best trial: 15 missed in 6.17 s"
 
   // Once it's pressed afresh, it moves the pillar, and goes on doing so while it's held.
   tab.key_up("up")
@@ -183,4 +193,145 @@ test "a key that's still held from driving does nothing in a field or on a butto
   tab.key_down("right")
   repeat_key(tab, "right")
   expect tab.value("X") == "28.5"
+}
+
+test "the best of three trials is saved as the record, and sets the par" {
+  set_time_limit(3m)
+  tab = open_game()
+  tab.click("Copy")
+  tab.type("Name", "Mine")
+  tab.click("Try")
+  drive_straight_out(tab)
+  tab.click("Wash again")
+  drive_spotless(tab, :learner)
+  expect report(tab) == "Spotless!, 6.78 s, ★★" and tab.is_visible("New best")
+  expect tab.texts(css("dialog button")) == ["Back to editor", "Wash again"]
+  tab.click("Wash again")
+  drive_straight_out(tab)
+  expect report(tab) == "You missed 3 spots, 6.34 s, ★" and not tab.is_visible("New best")
+  tab.click("Back to editor")
+  expect best_trial(tab) == "Best trial: Spotless in 6.78 s" and saved(tab) == [none, none]
+
+  tab.click("Save")
+  expect listed(tab) == ["Mine, {washed}"] and tab.is_visible("Share")
+  tab.reload()
+  choose(tab, "Mine")
+  expect listed(tab) == ["Mine, {washed}"] and tab.is_visible("Share")
+  expect tab.texts(css(".bays small"))[0] == "Par 20 s"
+}
+
+test "a worse trial of an unchanged layout brings no warning, and leaves the record" {
+  set_time_limit(2m)
+  tab = open_mine()
+  tab.click("Edit")
+  tab.click("Try")
+  expect tab.texts(css(".dashboard :is(h1, small)")) == ["Trial", "no par", "clean"]
+  drive_straight_out(tab)
+  tab.click("Back to editor")
+  expect best_trial(tab) == "Best trial: 3 missed in 6.34 s"
+  tab.click("Save")
+  expect listed(tab) == ["Mine, {washed}"] and tab.count(css("dialog")) == 0
+}
+
+const clears = "This clears the bay’s record and par."
+
+test "a trial of a changed layout goes with Cancel, and is a draft's record after Save" {
+  set_time_limit(3m)
+  tab = open_mine()
+  before = saved(tab)
+  for button in ["Cancel", "Save"] {
+    expect listed(tab) == ["Mine, {washed}"]
+    tab.click("Edit")
+    expect tab.is_visible("6 of 24")
+    tab.click("Add wall")
+    fill(tab, [("X", "8"), ("Y", "8"), ("End X", "18"), ("End Y", "8")])
+    expect best_trial(tab) == ""
+    tab.click("Try")
+    drive_straight_out(tab)
+    expect report(tab) == "You missed 9 spots, 6.31 s, "
+    tab.press("escape")
+    expect ["X", "Y", "End X", "End Y"].map(label => tab.value(label)) == ["8", "8", "18", "8"]
+    tab.click(button)
+    expect saved(tab) == before
+  }
+
+  expect tab.is_visible("{clears} It will be a draft until you wash it spotless.")
+  tab.click("Save and clear")
+  expect listed(tab) == ["Mine, 0 stars: Draft · 9 missed in 6.31 s"]
+}
+
+test "after a spotless trial of a changed layout, the warning doesn't speak of a draft" {
+  set_time_limit(2m)
+  tab = open_mine()
+  before = saved(tab)
+  tab.click("Edit")
+  tab.click("Add pillar")
+  fill(tab, [("X", "4"), ("Y", "3")])
+  tab.click("Try")
+  drive_spotless(tab, :learner)
+  tab.click("Back to editor")
+  tab.click("Save")
+  expect tab.is_visible("{clears} Your best trial will be its new record, and its par will be 7 s.")
+  tab.click("Keep editing")
+  expect best_trial(tab) == "Best trial: Spotless in 6.78 s" and tab.value("X") == "4"
+  expect saved(tab) == before
+
+  wait(1s)
+  tab.click("Save")
+  tab.click("Save and clear")
+  expect listed(tab) == ["Mine, {washed}"]
+  expect saved_plans(tab) == [with_piece(plan_of(:learner), :pillar(place(4, 3), 20))]
+}
+
+test "a trial in a bay from a link leaves its sender's par" {
+  set_time_limit(2m)
+  link = link_to(MyBay { name: "Dare", design: plan_of(:learner), sent_par: 9 }) else ""
+  tab = open_game()
+  tab.visit("/#{link}")
+  tab.click("Edit")
+  tab.click("Try")
+  drive_spotless(tab, :learner)
+  expect report(tab) == "Spotless!, 6.78 s, ★★"
+  tab.click("Back to editor")
+  tab.click("Save")
+  expect listed(tab) == ["Dare, 3 stars: Par 9 s · Spotless in 6.78 s"]
+}
+
+test "a trial is shown and saved only with the layout that it was driven in" {
+  set_time_limit(2m)
+  tab = open_game()
+  tab.click("Copy")
+  tab.type("Name", "Mine")
+  tab.click("Try")
+  drive_spotless(tab, :learner)
+  tab.click("Back to editor")
+  tab.click("Add wall")
+  fill(tab, [("X", "8"), ("Y", "8"), ("End X", "18"), ("End Y", "8")])
+  expect best_trial(tab) == ""
+  tab.click("Try")
+  drive_straight_out(tab)
+  tab.click("Back to editor")
+  expect best_trial(tab) == "Best trial: 9 missed in 6.31 s"
+
+  tab.click("Remove")
+  expect best_trial(tab) == "Best trial: Spotless in 6.78 s"
+  tab.press_in("The hall", "up")
+  expect best_trial(tab) == ""
+  tab.click("Save")
+  expect listed(tab) == ["Mine, 0 stars: Draft"]
+}
+
+test "a trial goes on whatever another tab does to its bay, and Save keeps that tab's bays" {
+  set_time_limit(2m)
+  tab = open_mine()
+  tab.click("Edit")
+  tab.click("Try")
+  tab.key_down("up")
+  wait(1s)
+  tab.store(:local, "bays", saved_text([("Mine", empty_plan), ("Other", empty_plan)]).lines()[1])
+  wait(5.5s)
+  expect report(tab) == "You missed 3 spots, 6.34 s, ★" and not tab.is_visible(css(".unrecorded"))
+  tab.click("Back to editor")
+  tab.click("Save")
+  expect listed(tab) == ["Other, 0 stars: Draft", "Mine, 1 star: Draft · 3 missed in 6.34 s"]
 }

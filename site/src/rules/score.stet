@@ -2,7 +2,7 @@
 import json { Json }
 import ./bays { Bay }
 import ./panels { Panel, panel_count }
-import ./run { Run }
+import ./run { Run, clock_text }
 import ./van { ticks_a_second }
 
 // A van that has missed no more than this many panels still earns a star.
@@ -26,7 +26,12 @@ pub fn Score.is_possible(self) -> Bool { 0 <= @missed <= panel_count and @ticks 
 // The time, rounded up.
 pub fn Score.whole_seconds(self) -> Int { @ticks.ceil_div(ticks_a_second) }
 
-// A draft has no par.
+pub fn Score.outcome(self) -> Text {
+  verdict = if @missed == 0 { "Spotless" } else { "{@missed} missed" }
+  "{verdict} in {clock_text(@ticks)}"
+}
+
+// A draft has no par, and nor has a trial.
 pub fn Score.stars(self, par: Int?) -> Int {
   // No speed makes up for a dirty van.
   claim (result >= 2) == (@missed == 0)

@@ -3,6 +3,7 @@ import json { Json }
 import ./link { SharedBay }
 import ./plan { Design }
 import ./score { Score }
+import ./trials { Trials }
 
 pub const most_bays = 12
 pub const longest_name = 24
@@ -116,6 +117,43 @@ pub fn Shelf.enter(edit self, id: Str, design: Design, score: Record) -> Bool {
   if bay.best is some(best) and not score.beats(best) { return true }
   bay.best = score
   true
+}
+
+// Saves a bay, and enters the best trial of its layout like any other run.
+pub fn Shelf.save_with_trials(
+  edit self,
+  id: Str,
+  name: Name,
+  design: Design,
+  may_clear: Bool,
+  trials: Trials,
+) {
+  spec was = (old self).bays.get(id)
+  spec trial = trials.best_in(design)
+  claim differs_only_at(id, old self, self)
+  claim if fails { identical(self, old self) }
+
+  // A trial, however good, doesn't stand in for the warning.
+  claim (fails :would_clear_record)
+    == (not may_clear
+      and was is some(bay)
+      and not bay.design.is_same_as(design)
+      and (bay.best is not none or bay.par() is not none))
+
+  // An unchanged layout keeps its sender's par, and its record unless the trial is better. Any
+  // other has only what its own trial earned.
+  claim if succeeds {
+    @bays.get(id)
+      == if was is some(bay) and bay.design.is_same_as(design) {
+        is_better = trial is some(score) and (bay.best is not some(best) or score.beats(best))
+        MyBay { ..bay, name, best: if is_better { trial } else { bay.best } }
+      } else {
+        MyBay { name, design, sent_par: none, best: trial }
+      }
+  }
+
+  @save(id, name, design, may_clear)
+  if trials.best_in(design) is some(score) { _ = @enter(id, design, score) }
 }
 
 // Takes in a bay from a link, and returns the id of the bay to choose. That's none if there's no

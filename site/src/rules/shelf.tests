@@ -46,6 +46,23 @@ test "a new name keeps the record, and a new layout clears it only after a warni
   expect shelf.bay("1").best == spotless
 }
 
+// Saves Learner Lane's layout over a bay that has this record, after a trial of 3 missed in 6.34 s.
+fn record_after_trial(missed: Int, ticks: Int) -> (Int, Int)? {
+  var shelf = shelf_of(1), trials = Trials()
+  expect shelf.enter("0", plan_of(:learner), Score { missed, ticks })
+  trials.enter(plan_of(:learner), Score { missed: 3, ticks: 634 })
+  trials.enter(empty_plan, spotless)
+  shelf.save_with_trials("0", "Mine", plan_of(:learner), false, trials)
+  shelf.bay("0").best.map(best => (best.missed, best.ticks))
+}
+
+test record_after_trial {
+  0, 678 => (0, 678)
+  3, 633 => (3, 633)
+  3, 635 => (3, 634)
+  4, 100 => (3, 634)
+}
+
 test "a 13th bay is refused until one is deleted, and the rest keep their order" {
   var shelf = shelf_of(12)
   expect shelf.save("new", "New", empty_plan, true) fails :full

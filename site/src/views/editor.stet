@@ -7,6 +7,7 @@ import ../my_bays
 import ../rules/plan { Design, Fault, Plan }
 import ../rules/shelf { MyBay, Name, longest_name, most_bays }
 import ../rules/sketch { Sketch, item_at_fault }
+import ../rules/trials { Trials }
 import ./drawing_board { DrawingBoard }
 import ./piece_panel { AddButtons, PiecePanel, title_of }
 
@@ -49,6 +50,7 @@ pub view Editor(job: Job, children: view(), on.close) {
   var is_try_refused = false
   live fault = @sketch.plan.faults().first()
   live good_name = Name.of(unicode.trim(@name))
+  live best_trial = game.trials.best_in(@sketch.plan)
   live is_new = not my_bays.shelf.bays.has(job.id)
 
   live problem: Text? = if @fault is some(fault) {
@@ -79,7 +81,7 @@ pub view Editor(job: Job, children: view(), on.close) {
     @is_try_refused = false
     design = checked_design() else return
     title = @good_name else return Window.focus("bay-name")
-    bay = await save_after_warning(job.id, title, design) else return
+    bay = await save_after_warning(job.id, title, design, game.trials) else return
     game.choose(:mine(job.id, bay))
     await on.close()
   }
@@ -116,12 +118,13 @@ pub view Editor(job: Job, children: view(), on.close) {
           }
           {problem}
         </p>
-      } else {
+      } else if @best_trial is none {
         <p class="keys">
           "Drag anything in the hall, or move what’s selected with the arrow keys."
         </p>
         <p class="thumbs">"Tap a piece, the van or the door, and drag to move it."</p>
       }
+      if @best_trial is some(best) { <p class="best-trial">"Best trial: {best.outcome()}"</p> }
     </div>
     <DrawingBoard sketch={edit @sketch}/>
     <AddButtons sketch={edit @sketch}/>
@@ -130,19 +133,26 @@ pub view Editor(job: Job, children: view(), on.close) {
 }
 
 // Returns the bay as it's now saved, or none if it wasn't saved.
-fn save_after_warning(id: Text, name: Name, design: Design) -> MyBay? {
-  my_bays.save(id, name, design, false) catch refusal {
+fn save_after_warning(id: Text, name: Name, design: Design, trials: Trials) -> MyBay? {
+  my_bays.save(id, name, design, false, trials) catch refusal {
     if refusal == :full { return none }
+    cleared = MyBay { name, design, best: trials.best_in(design) }
+    sequel = if cleared.par() is some(par) {
+      "Your best trial will be its new record, and its par will be {par} s."
+    } else {
+      "It will be a draft until you wash it spotless."
+    }
+
     is_sure = await dialog.confirm(
       "Save the changed layout?",
-      detail: "This clears the bay’s record and par. It will be a draft until you wash it spotless.",
+      detail: "This clears the bay’s record and par. {sequel}",
       accept: "Save and clear",
       decline: "Keep editing",
       is_destructive: true,
     )
 
     if not is_sure { return none }
-    my_bays.save(id, name, design, true) catch _ { return none }
+    my_bays.save(id, name, design, true, trials) catch _ { return none }
   }
 
   my_bays.shelf.bays.get(id)

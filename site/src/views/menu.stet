@@ -6,8 +6,6 @@ import ../game
 import ../my_bays
 import ../rules/bays { Bay }
 import ../rules/plan { Plan, empty_plan }
-import ../rules/run { clock_text }
-import ../rules/score { Score }
 import ../rules/shelf { MyBay, most_bays }
 import ./editor { Job }
 import ./sharing { ShareButton }
@@ -27,11 +25,6 @@ pub view Menu(on.edit: Job) {
   </header>
 }
 
-fn outcome(best: Score) -> Text {
-  verdict = if best.missed == 0 { "Spotless" } else { "{best.missed} missed" }
-  "{verdict} in {clock_text(best.ticks)}"
-}
-
 view BayButton(bay: Bay) {
   <button
     class="plain bay"
@@ -41,7 +34,7 @@ view BayButton(bay: Bay) {
     <strong>{bay.title}</strong>
     if game.records.best(bay) is some(best) {
       <Stars count={best.stars(bay.par)}/>
-      <small>{outcome(best)}</small>
+      <small>{best.outcome()}</small>
     } else {
       <Stars count={0}/>
       <small>"Par {bay.par} s"</small>
@@ -113,7 +106,7 @@ view MyBayButton(id: Str, bay: MyBay, is_chosen: Bool) {
     <Stars count={if bay.best is some(best) { best.stars(bay.par()) } else { 0 }}/>
     <small>
       if bay.par() is some(par) { "Par {par} s" } else { <em>"Draft"</em> }
-      if bay.best is some(best) { " · {outcome(best)}" }
+      if bay.best is some(best) { " · {best.outcome()}" }
     </small>
   </button>
 }
