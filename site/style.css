@@ -98,7 +98,7 @@ h1, h2 { margin: 0; font-style: italic; font-weight: 900; letter-spacing: -0.03e
 .editor header input[aria-invalid="true"] { border-color: var(--alarm) }
 .editor header .primary { padding-inline: 1.5rem; font-style: italic; font-weight: 900 }
 
-.advice { grid-area: advice; min-height: 1lh; font-size: 0.95rem; text-align: center; color: var(--mist) }
+.advice { grid-area: advice; display: flex; flex-wrap: wrap; place-content: center; column-gap: 1rem; min-height: 1lh; font-size: 0.95rem; text-align: center; color: var(--mist) }
 .advice p { margin: 0; max-width: none }
 .advice .problem { color: #ff9c9c }
 .advice .best-trial { font-weight: 700; color: var(--brush) }
@@ -297,9 +297,13 @@ dialog.inspection { display: flex; flex-direction: column; gap: 0; width: min(46
   .mine-bar h2 { display: grid; margin-right: auto; font-size: 1rem; line-height: 1.1 }
   .mine-bar button { padding-inline: 0.5rem; font-size: 0.875rem }
   .editor h1 { display: none }
+  .editor header { gap: 0.3rem }
+  .editor header .primary { padding-inline: 0.8rem }
   .add button { gap: 0.15rem; padding-inline: 0.45rem; font-size: 0.875rem }
   .dashboard { gap: 1rem; padding-inline: 0.75rem 0.25rem }
-  .dashboard h1 { display: none }
+  .dashboard:not(.trial) h1 { display: none }
+  .dashboard.trial { gap: 0.6rem }
+  .dashboard.trial :is(h1, b) { flex: none; font-size: 1.3rem }
   .dashboard p { flex-direction: column; line-height: 1.1 }
   .coach { height: calc(2lh + 0.2rem) }
   .strip { flex-wrap: wrap; padding-inline: 0.75rem; justify-content: center }
@@ -314,7 +318,7 @@ dialog.inspection { display: flex; flex-direction: column; gap: 0; width: min(46
 
 @media (width < 65rem) and (orientation: portrait) {
   .editor { grid-template: "header" "advice" "board" "add" "panel" minmax(0, 1fr) / minmax(0, 1fr); padding: 0.6rem }
-  .advice { display: grid; align-items: center; height: 2lh; line-height: 1.25 }
+  .advice { height: 2lh; line-height: 1.25 }
   .board { aspect-ratio: 57 / 26; margin-inline: -0.4rem }
 }
 

@@ -1,7 +1,7 @@
 // Trying a bay from the editor, through the whole page.
-import test_tabs { BrowserTab, css, role, wait }
+import test_tabs { BoundingBox, BrowserTab, css, role, wait }
 import ./driver { choose, chosen, clock, drive_spotless, hold_keys, listed, open_game, open_with }
-import ./driver { saved_text, twelve_bays }
+import ./driver { is_inside, open_on_phone, saved_text, twelve_bays }
 import ./rules/link { good_link, link_to, odd_name }
 import ./rules/plan { empty_plan, place, plan_of, with_piece }
 import ./rules/shelf { MyBay }
@@ -334,4 +334,62 @@ test "a trial goes on whatever another tab does to its bay, and Save keeps that 
   tab.click("Back to editor")
   tab.click("Save")
   expect listed(tab) == ["Other, 0 stars: Draft", "Mine, 1 star: Draft · 3 missed in 6.34 s"]
+}
+
+// The hall is whole and of a useful size, and nothing lies over another thing.
+fn expect_editor_in_view(tab: BrowserTab, screen: BoundingBox) {
+  hall = tab.bounding_box(css(".board svg"))
+  boxes = [hall]
+    + ["Name", "Cancel", "Try", "Save"].map(label => tab.bounding_box(label))
+    + tab.bounding_boxes(css(".best-trial, .problem"))
+  for index, box in boxes {
+    expect is_inside(box, screen) and not boxes[..index].any(other => other.overlaps(box))
+  }
+
+  expect hall.width > 370.0 and hall.height > 170.0 and tab.bounding_box("Name").width > 130.0
+}
+
+test "touch alone tries a bay and saves it, on a phone held either way" {
+  set_time_limit(3m)
+  (width, height) = each((800, 370), (390, 800))
+  screen = BoundingBox { x: 0, y: 0, width: F64(width), height: F64(height) }
+  tab = open_on_phone(width, height)
+  tab.tap("Copy")
+  hall = tab.bounding_box(css(".board svg"))
+  wait(600ms)
+  tab.tap("Try")
+  tab.finger_down("Throttle", 20, 20)
+  wait(6s)
+  expect tab.is_visible("Trial") and is_inside(tab.bounding_box("Pause"), screen)
+  wait(1.5s)
+  tab.finger_up()
+  tab.tap("Back to editor")
+  expect best_trial(tab) == "Best trial: 3 missed in 6.34 s"
+  expect_editor_in_view(tab, screen)
+
+  // A drag hides the best trial, and the hall mustn't move under the finger when it does.
+  expect tab.bounding_box(css(".board svg")) == hall
+
+  tab.tap("Save")
+  expect problem(tab) == "Can’t save. Give it a name of 1 to 24 characters."
+  expect best_trial(tab) == "Best trial: 3 missed in 6.34 s"
+  expect_editor_in_view(tab, screen)
+  tab.type("Name", "Mine")
+  wait(600ms)
+  tab.tap("Save")
+  expect listed(tab) == ["Mine, 1 star: Draft · 3 missed in 6.34 s"]
+}
+
+test "on a narrow phone, a trial's heading leaves room for the buttons as the numbers grow" {
+  set_time_limit(2m)
+  tab = open_on_phone(360, 640)
+  tab.tap("Copy")
+  wait(600ms)
+  tab.tap("Try")
+  hold_keys(tab, ["up"], 100ms)
+  wait(5s)
+  hold_keys(tab, ["up"], 5.9s)
+  expect tab.texts(css(".dashboard :is(h1, b)")) == ["Trial", "11.00 s", "12/15"]
+  expect not tab.overflows_horizontally(css("html"))
+    and not tab.overflows_horizontally(css(".dashboard"))
 }

@@ -9,7 +9,7 @@ import ../sound
 import ./coach { Briefing }
 
 pub view Dashboard() {
-  <header class="dashboard">
+  <header class="dashboard" class.trial={game.is_trial}>
     <h1>{game.venue.title()}</h1>
     <p>
       <b role="timer">{clock_text(game.run.ticks)}</b>
