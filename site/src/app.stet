@@ -19,6 +19,9 @@ import ./views/touch_pad { TouchPad }
 claim before my_bays.delete(_) { dialog.confirm returned true }
 claim before my_bays.save(_, _, _, may_clear, _) { not may_clear or dialog.confirm returned true }
 
+// Finishing a trial enters it in none of the player's bays. That waits for the editor's Save.
+claim before my_bays.enter(_, _, _) { not game.is_trial }
+
 // A longer gap between frames is a stall, and the game doesn't try to catch up with it.
 const longest_frame_ms = 125.0
 

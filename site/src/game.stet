@@ -53,7 +53,9 @@ pub fn start_trial(design: Design) {
 }
 
 // This leads from a trial to the editor, and from any other run to the menu.
-pub fn leave() { choose(if @is_trial { @venue_before_trials } else { @venue }) }
+pub fn leave() {
+  choose(if @is_trial { @venue_before_trials } else { @venue })
+}
 
 pub fn discard_trials() { @trials = Trials() }
 

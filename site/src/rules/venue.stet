@@ -2,6 +2,7 @@
 import ./bays { Bay }
 import ./plan { Design, Plan, plan_of }
 import ./run { Run }
+import ./score { Score }
 import ./shelf { MyBay, Shelf }
 
 pub type Venue = built_in(Bay) | mine(id: Text, bay: MyBay) | trial(Design)
@@ -36,6 +37,17 @@ pub fn Venue.new_run(self) -> Run {
     :mine(_, bay) => Run.in_design(bay.design)
     :trial(design) => Run.in_design(design)
   }
+}
+
+// A run has no other state, so the same moves then give the same wash and time.
+pub proof fn a_trial_begins_as_its_saved_bay_does(tried: Design, id: Text, bay: MyBay) {
+  require bay.design.is_same_as(tried)
+
+  claim identical(Venue.trial(tried).new_run(), Venue.mine(id, bay).new_run())
+}
+
+pub proof fn a_trial_earns_two_stars_at_most(tried: Design, score: Score) {
+  claim score.stars(Venue.trial(tried).par()) <= 2
 }
 
 // Only a built-in bay leads on to another.
