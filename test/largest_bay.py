@@ -1,5 +1,5 @@
 #!/usr/bin/env -S python3 -B
-"""Opens a link to the busiest bay that the limits allow, and drives it in real time."""
+"""Opens a link to the busiest bay that the limits allow, and drives and tries it in real time."""
 import base64, json, time, zlib
 from chromium import open_tab, wait_until
 
@@ -18,17 +18,36 @@ nozzles = [
     for y, aim in [(14, 90), (34, 270)]
 ]
 
+
+def click(tab, label):
+    button = f"[...document.querySelectorAll('button')].find(it => it.textContent == '{label}')"
+    wait_until(lambda: tab.value(f"!!{button}"), f"{label} shows")
+    tab.value(f"{button}.click()")
+
+
+def drive_out(tab, kind):
+    wait_until(lambda: tab.shows(".dashboard"), f"the {kind} begins")
+    tab.value("frames = 0")
+    began = time.monotonic()
+    tab.key("keyDown", "ArrowUp", "ArrowUp")
+    wait_until(lambda: tab.shows(".inspection"), "the van gets out")
+    seconds, clock = time.monotonic() - began, tab.text(".verdict strong")
+    assert tab.text(".verdict h2") == "You missed 15 spots"
+    print(f"A {kind} of {clock} took {seconds:.2f} s, in {tab.value('frames')} frames.")
+    tab.key("keyUp", "ArrowUp", "ArrowUp")
+    return clock
+
+
 with open_tab() as tab:
     tab.call("Page.navigate", url=tab.address + link(nozzles))
     wait_until(lambda: tab.text(".bay[aria-pressed=true] strong") == "Monsoon", "the bay is chosen")
     assert tab.value("location.hash") == "", "the link is taken out of the address"
-    tab.value("document.querySelector('.start').click()")
-    wait_until(lambda: tab.shows(".dashboard"), "the run begins")
-
     tab.value("frames = 0; (function count() { frames++; requestAnimationFrame(count) })()")
-    began = time.monotonic()
-    tab.key("keyDown", "ArrowUp", "ArrowUp")
-    wait_until(lambda: tab.shows(".inspection"), "the van gets out")
-    seconds = time.monotonic() - began
-    assert tab.text(".verdict h2") == "You missed 15 spots"
-    print(f"A run of {tab.text('.verdict strong')} took {seconds:.2f} s, in {tab.value('frames')} frames.")
+    click(tab, "Drive")
+    clock = drive_out(tab, "run")
+
+    for label in ["All bays", "Edit", "Try"]:
+        click(tab, label)
+    assert drive_out(tab, "trial") == clock, "a trial takes as long as a run in the saved bay"
+    click(tab, "Back to editor")
+    wait_until(lambda: tab.text(".best-trial") == f"Best trial: 15 missed in {clock}", "the trial shows")
