@@ -147,8 +147,8 @@ failed. `stet check -v` lists them.
 ## My bays
 
 The browser keeps up to 12 bays of your own. New begins one as an empty hall, and Copy as a copy of
-the chosen bay. It's kept once it's saved. Its name has 1 to 24 characters, counted as Unicode code
-points, and the editor drops spaces at either end.
+the chosen bay. It's kept once it's saved, and can be tried before that (see Trials). Its name has 1
+to 24 characters, counted as Unicode code points, and the editor drops spaces at either end.
 
 | A bay has | Within |
 |-|-|
@@ -173,9 +173,9 @@ A typed number becomes the nearest that's allowed, and an aim goes round, so -90
 is only tested, by mouse, by keyboard alone, and by touch at 800 by 370 and 390 by 800.
 
 **No bay outside those limits is driven,** and nor is one whose van starts outside the hall, against
-its walls, or with a piece touching it or under it. The van's nose may be in the doorway, short of
-the line. Save is refused, a link gets a message, and a saved bay is left out while the others stay.
-It's dropped at the next save. A bay whose record alone is damaged stays, without it.
+its walls, or with a piece touching it or under it. The van's nose may be in the doorway, short of the
+line. Save and Try are refused, a link gets a message, and a saved bay is left out while the others
+stay. It's dropped at the next save. A bay whose record alone is damaged stays, without it.
 
 - The limits are those of the type `Design`, and are checked whenever one is made from the editor, a
   link or saved text. A run can begin only in a Design or a built-in bay, and the rules above hold
@@ -192,9 +192,10 @@ pieces were added and whichever way round a wall was drawn. A run in a layout th
 since changed or deleted gets its report, and earns no record or par, so in a draft it gets two stars
 at most. Restarting then drives the bay as it's now saved.
 
-- Proved: the par is just that. A save keeps the record and the par exactly when the layout is the
-  same, and a run is entered only in the layout that it's given with. Layouts that count as the same
-  put the same machines in the hall. Nothing is cleared, and no bay is deleted, without a yes.
+- Proved: the par is just that. Before it enters any trial, a save keeps the record and the par
+  exactly when the layout is the same, and a run is entered only in the layout that it's given with.
+  Layouts that count as the same put the same machines in the hall. Nothing is cleared, and no bay is
+  deleted, without a yes.
 - Only tested: which layouts count as the same, that the page enters a run with the layout that it
   began in, and what the menu and the report show.
 
@@ -215,8 +216,8 @@ again. One that's pasted in during an edit waits until that's over.
 - Only tested: that a link with a letter changed or any of its end cut off is refused, and the trip
   through the address bar. The checksum is against accidents, and anyone can forge a par.
 
-test/largest_bay.py opens a link to a bay of 24 nozzles, drives it in real time, and prints how many
-frames that took.
+test/largest_bay.py opens a link to a bay of 24 nozzles, drives it in real time from the menu and
+then as a trial, and prints how many frames each took.
 
 ## Trials
 
@@ -226,10 +227,18 @@ Restart and "Wash again" begin another, and "Back to editor" or Escape at the re
 
 **The same moves give the same wash and time in a trial as in that bay once it's saved.**
 
+- Proved: a trial and a run in a saved bay of the same layout begin exactly alike, and a trial earns
+  two stars at most.
+- Only tested: that the page then drives them alike, which is compared over Learner Lane's demo.
+
 **A trial loses nothing from the editor, and nothing is kept until Save.** The name, the pieces and
 the selection are as they were left. A key that's still held does nothing there until it's pressed
 again, even in a field. A link that's pasted in waits until the edit is over. Cancel discards the
 trials, and leaves the same bay chosen as before.
+
+- Proved: the page never enters a run in one of My bays while a trial is on the screen.
+- Only tested: the rest, including that a trial leaves the built-in bays' records alone. It's tried
+  by mouse, by keyboard alone, and by touch at 800 by 370 and 390 by 800.
 
 **A trial belongs to the layout that it was driven in,** as a record does. The editor shows the best
 finished trial of the layout as it stands, so moving a piece hides it and moving the piece back shows
@@ -237,6 +246,12 @@ it again. A report says "New best" if it beats an earlier trial of that layout. 
 that's shown like any other run, so it can be the record and set the par, but it doesn't displace a
 better record or a sender's par in an unchanged layout. The warning before a record is cleared says
 that the bay will be a draft only if it will.
+
+- Proved: a layout's best trial is its cleanest, and of those the fastest, and a trial counts for no
+  other layout. A save enters just that trial as above, and leaves every other bay as it was. No
+  trial lets a record be cleared without the warning.
+- Only tested: that the page enters each finished trial and no other, that the editor shows and
+  saves this edit's trials, and the warning's words.
 
 ## The code
 
@@ -248,6 +263,8 @@ sound or run in real time.
 A player's bay is a `Plan` (rules/plan.stet), which the editor changes as a `Sketch`, and which is
 saved on the `Shelf` or sent by rules/link.stet once it's a `Design`. saved/ has a copy of the geometry
 that decides that, so `stet check` stops a change to the van's shape that could lose someone's bay.
+A trial is the game's own screen, drawn in the editor's place, with a `Venue` that's on no shelf. An
+edit's `Trials` are held in game.stet until it ends.
 
 The demos in rules/demo.stet are key presses that a search found, and the search isn't kept here. A
 change to the handling or a layout needs new ones, and their test will say so. The same goes for
