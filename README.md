@@ -234,7 +234,7 @@ Restart and "Wash again" begin another, and "Back to editor" or Escape at the re
 **A trial loses nothing from the editor, and nothing is kept until Save.** The name, the pieces and
 the selection are as they were left. A key that's still held does nothing there until it's pressed
 again, even in a field. A link that's pasted in waits until the edit is over. Cancel discards the
-trials, and leaves the same bay chosen as before.
+trials, and leaves the same bay chosen as before. Muting is remembered, as in any run.
 
 - Proved: the page never enters a run in one of My bays while a trial is on the screen.
 - Only tested: the rest, including that a trial leaves the built-in bays' records alone. It's tried

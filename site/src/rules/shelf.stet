@@ -132,6 +132,7 @@ pub fn Shelf.save_with_trials(
   spec trial = trials.best_in(design)
   claim differs_only_at(id, old self, self)
   claim if fails { identical(self, old self) }
+  claim (fails :full) == (was is none and (old self).bays.size == 12)
 
   // A trial, however good, doesn't stand in for the warning.
   claim (fails :would_clear_record)
