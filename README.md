@@ -57,9 +57,9 @@ two at once work twice as fast. More jets from one nozzle, or a second brush, ad
   Only mud or an early rinse sets it back. The meter and the times are as above, and 0.24 s each of
   soap, scrubbing and rinsing, with nothing else, cleans a panel whatever has happened to it.
   However long a clean panel has stood in water, 0.6 s of mud spoils it.
-- Proved of every tick of a run: each panel gets the treatment of each machine that reaches it, and
-  no other. So it's soaped only in soap, scrubbed only at a brush and cleaned only in water, and
-  only a mud nozzle spoils a clean one.
+- Proved: no machine does anything until the first touch of the pedal. Then, in every tick of 0.01 s,
+  each panel gets the treatment of each machine that reaches it, and no other. So it's soaped only
+  in soap, scrubbed only at a brush and cleaned only in water, and only a mud nozzle spoils a clean one.
 - Only tested: which panels a brush touches, and that the canvas shows each machine where it
   stands and each nozzle's spray in its own liquid's color.
 
@@ -67,19 +67,19 @@ two at once work twice as fast. More jets from one nozzle, or a second brush, ad
 frame and a gauge, which is filled by the meter's share of the way to -60. A screen reader finds it
 as a named meter. The panel keeps its stage's look, and a clean one with a warning still passes.
 
-- Proved: a warning is there just then and gives that share, and a dose of harm makes a panel muddy
-  again only if its warning is already at 59/60.
+- Proved: a warning is there just then and gives that share, and a panel never turns muddy again
+  until its meter has fallen all the way. Under many nozzles, that can be too quick to see.
 - Only tested: that the strip draws those warnings and names them. They're read back after each move
   of two drives, and at the exit of two more.
 
 **Spray reaches only the panels that face it with nothing in between.** A nozzle throws thirteen
-jets. Walls, pillars, brushes, other nozzles' posts and the van itself all stop them. Only the jets
-count, so a panel that lies between two of them stays dry, as one at a glancing angle may.
+jets. Walls, pillars, brushes, other nozzles' posts and the van itself all stop them, but the short
+spout on a post doesn't. Only the jets count, so a panel that lies between two of them stays dry.
+That can happen at a glancing angle, or far out in a wide fan.
 
-- Proved of every tick of a run, with the van where it then is and all that stands in its bay: a jet
-  wets a panel only if the panel faces it, is in reach, and has no obstacle or other panel before
-  it. It does wet such a panel, unless it lands just on a seam. Each jet ends at the first thing
-  that it meets.
+- Proved of every tick of a run: a jet ends at the first of those things that it meets. It wets a
+  panel only if the panel faces it, is in reach, and has none of them in the way. It does wet such a
+  panel, unless it lands just on the seam between two.
 - Only tested: the geometry that those proofs share with the code, which says where the panels, the
   posts and the hall's own walls are, how a fan spreads, which way a panel faces and how far a jet
   goes before it meets something. It's compared with walking along each jet in generated scenes.
@@ -111,7 +111,8 @@ brushes can fling the van too fast to bounce, and then what it hits stops it dea
   in generated tight spots and in crashes at up to 100 m/s, and that each built-in or generated bay
   starts the van clear, with every mouth outside it.
   That a pressed panel gets wet is tested in generated crashes. That a wedged van can be driven out
-  is tested in just one place, between the pillar and the soap in Back to Front.
+  is tested in just one place, between the pillar and the soap in Back to Front. A bay of your own
+  may trap it until you restart.
 
 **Scores.** Three misses or fewer earn one star, a spotless van two, and a spotless one within par
 three. A bay's record is its cleanest run, and of those the fastest. A saved one with misses outside
@@ -119,16 +120,16 @@ three. A bay's record is its cleanest run, and of those the fastest. A saved one
 
 - Proved: the stars are just those. A better run always replaces its bay's record, and no other run
   does, in that bay or another. Each tick adds one to the clock, from the first touch of the pedal
-  until the van is out, and the page doesn't finish a run before then. Of the records that were
-  read, just the impossible ones count as none.
+  until the van is out, and the page doesn't finish a run before then. Once a built-in bay's record
+  has been read from storage, it's ignored only if it's impossible.
 - Only tested: that ticks keep pace with real time, that the page enters and saves each finished run
   and no demo, that one bay's damaged record doesn't stop the others being read, and that two tabs
   keep each other's records.
 
 **A key that drives never restarts, pauses or mutes.**
 
-- Proved: a key in the place of W, A, S or D is no command, whatever it types.
-- Only tested: which keys are, on seven layouts, and that each screen obeys them.
+- Proved: a key in the place of W, A, S or D never counts as R, P or M, whatever it types.
+- Only tested: which keys do count, on seven layouts, and that each screen goes by that.
 
 **Muting silences the game.**
 
@@ -172,10 +173,15 @@ nothing, so it neither lays lather nor sluices it. That's only tested.
 A typed number becomes the nearest that's allowed, and an aim goes round, so -90 is 270. The editor
 is only tested, by mouse, by keyboard alone, and by touch at 800 by 370 and 390 by 800.
 
+The proofs here and under Trials are about what each change does to the list of bays. It's only
+tested that the page asks for the right change to the right bay, and that the list is stored and read
+back as it was.
+
 **No bay outside those limits is driven,** and nor is one whose van starts outside the hall, against
 its walls, or with a piece touching it or under it. The van's nose may be in the doorway, short of the
 line. Save and Try are refused, a link gets a message, and a saved bay is left out while the others
-stay. It's dropped at the next save. A bay whose record alone is damaged stays, without it.
+stay. It's dropped, without asking, the next time that My bays changes, even by a new record. A bay
+whose record alone is damaged stays, without it.
 
 - The limits are those of the type `Design`, and are checked whenever one is made from the editor, a
   link or saved text. A run can begin only in a Design or a built-in bay, and the rules above hold
@@ -192,19 +198,19 @@ pieces were added and whichever way round a wall was drawn. A run in a layout th
 since changed or deleted gets its report, and earns no record or par, so in a draft it gets two stars
 at most. Restarting then drives the bay as it's now saved.
 
-- Proved: the par is just that. Before it enters any trial, a save keeps the record and the par
-  exactly when the layout is the same, and a run is entered only in the layout that it's given with.
-  Layouts that count as the same put the same machines in the hall. Nothing is cleared, and no bay is
-  deleted, without a yes.
-- Only tested: which layouts count as the same, that the page enters a run with the layout that it
-  began in, and what the menu and the report show.
+- Proved: the par is as above. Saving the same layout keeps the record and the par, unless a trial
+  betters them, and saving another clears them. A run counts only if its bay still has the run's
+  layout. Layouts that count as the same put the same machines in the hall. The page asks to clear a
+  record or delete a bay only after you've said yes in a dialog.
+- Only tested: which layouts count as the same, that a run's layout is the one that it began in, and
+  what the dialogs, the menu and the report say.
 
 **Nothing done to one bay, and no link, alters another.** Two tabs keep each other's bays, unless
 they save within a few milliseconds of each other, since a browser has no lock for that. If both
 edit one bay, the later save wins. Saving an edit of a bay that another tab has deleted adds it again.
 
 - Proved: saving, deleting, entering a run and opening a link leave every other bay as it was.
-- Only tested: that the bays read back from storage as they were, and the two tabs.
+- Only tested: that two tabs keep each other's bays.
 
 **A link gives exactly the bay that was shared:** its name, layout and par. Opening it adds that bay
 and chooses it. If My bays has the layout already, it only chooses that bay, and otherwise it's
@@ -236,9 +242,9 @@ the selection are as they were left. A key that's still held does nothing there 
 again, even in a field. A link that's pasted in waits until the edit is over. Cancel discards the
 trials, and leaves the same bay chosen as before. Muting is remembered, as in any run.
 
-- Proved: the page never enters a run in one of My bays while a trial is on the screen.
-- Only tested: the rest, including that a trial leaves the built-in bays' records alone. It's tried
-  by mouse, by keyboard alone, and by touch at 800 by 370 and 390 by 800.
+- Proved: the step that records a finished run in one of My bays is never taken during a trial.
+- Only tested: the rest, including that a trial isn't saved in some other way, and leaves the built-in
+  bays' records alone. It's tried by mouse, by keyboard alone, and by touch at 800 by 370 and 390 by 800.
 
 **A trial belongs to the layout that it was driven in,** as a record does. The editor shows the best
 finished trial of the layout as it stands, so moving a piece hides it and moving the piece back shows
