@@ -73,3 +73,65 @@ I saw each of these. They may be what's wanted, but could hurt a player.
       {"pillar":[{"x":27,"y":7},26]}]}
 
       QQQQQQeeeeeccccccwwwwwwEEEEEeeeeQQqqqqqccwwEQQQQQxxqqqqwwwqqqccccceeeeeeqqqqqQQQ
+
+## 2027-01-09, second review, at f8d8c9a
+
+The code is as it was, so the three bugs above are still open. I looked where that review didn't. In
+Chromium, I tried the released page at some twenty other sizes, two fingers at once, turning the phone
+with a finger down, editing a number in place, and drags that bring up a message. I also tried
+blocked storage, plain http, the Back button, names with line separators and emoji, a dozen trials in
+a row, and a processor slowed six times. All four demos end spotless in the browser. Through the
+rules alone, I drove about 8,000 bays of 24 brushes stacked on one to three spots. The van never left
+the hall except by the door, and nothing panicked. Touch was emulated.
+
+### Bugs
+
+**1. On a sideways phone less than 640 pixels wide, the game can't be played.**
+
+- Input: by touch at 568x320, copy Learner Lane and press Try.
+- Right answer: the hall, the driving buttons and Pause are in view. The ticket says that a trial
+  works "on a phone held either way", and the report's own test uses this size.
+- What it did: the hall has no height, and the strip fills the screen. The throttle is above the top
+  of the page, where no scrolling reaches it. Drift and the brake lie over Mute, Restart and Pause, so
+  a tap on Pause reverses the van. Getting back to the unsaved edit takes turning the phone upright.
+  The hall is gone at 592x336 too, and after Drive at 639x360, but it's there at 640x360. A desktop
+  window of 633x330 has none either.
+
+**2. On a short upright phone, a new player's menu has no demo.**
+
+- Input: with nothing saved, open the page by touch at 375x553, 360x560 or 320x568.
+- Right answer: the hall shows, since README.md says "The menu plays a spotless run of the chosen one".
+- What it did: the hall has no height, so "Demo:" is followed by the strip alone, and no bay can be
+  seen before it's driven. At 360x640 the hall is 58 pixels high. It appears once My bays has a bay.
+
+**3. In a narrow window, the hall and what's dragged jump to and fro under a steady mouse.**
+
+- Input: at 800x600, copy Learner Lane, and drag the van straight up to (4, 1), against the wall. With
+  the button still down, move the mouse a pixel left and right.
+- Right answer: the hall holds still and the van stays at (4, 1), as they do at 900x600.
+- What it did: at every move, the hall jumps and Y goes 1, 2.5, 1, 2.5, while the message about the
+  van comes and goes. So where the van is dropped is luck. I saw it at widths from 780 to 840.
+
+### For the owner to decide
+
+I saw each of these in Chromium.
+
+- **A double click on the bin removes two pieces,** and there's no undo. In a copy of Learner Lane,
+  select the lower soap and double-click the bin. Both soaps go.
+- **Ctrl+Z in the editor erases the name.** Type a name, click a brush, press Delete and then Ctrl+Z.
+  The brush stays gone, and the name is empty.
+- **Emptying a field leaves its first digit.** Backspace twice over a brush's X of 27, and press Tab.
+  The brush is at 2.
+- **Delete and Backspace do nothing just after a piece is chosen from the list,** which is the way to
+  reach a hidden one. Nor does Delete after a slider is used. The bin works.
+- **A wall's X stretches it,** though README.md gives X and Y as a way to move a piece. Typing 40 for a
+  new wall from (23, 12) to (29, 12) leaves its other end at 29.
+- **Pause, Restart and Mute ignore a tap while the other thumb holds the throttle.** And a thumb that
+  slides from ← to → goes on steering left.
+- **After R with ↑ still held, the van sits still** until the keyboard repeats ↑ or it's pressed again.
+- **A brush scrubs through a wall.** Take a soap nozzle at (13, 6) aimed at 90°, a counterclockwise
+  brush of radius 3 m at (27, 9) and a wall from (20, 10) to (35, 10), and hold ↑. The van's left side
+  is scrubbed from the wall's other side.
+- **When storage is full or blocked, the notice covers most of the report's "All bays"** at 800x370,
+  until it's dismissed.
+- **Share passes on the address's query.** A page that was opened at `?fbclid=…` puts that in its links.
