@@ -1,6 +1,9 @@
 // How a run and the menu fit on screens of every size.
+import random
 import test_tabs { BoundingBox, BrowserTab, css, wait }
-import ./driver { chosen, is_inside, open_on_phone, saved_text, twelve_bays }
+import ./driver { choose, chosen, hold_keys, is_inside, open_game, open_on_phone, saved_text }
+import ./driver { twelve_bays }
+import ./rules/plan { empty_plan }
 
 with test_tabs
 
@@ -40,4 +43,103 @@ test "on a small phone, the menu has a hall that plays the demo, with no bays sa
   wait(2s)
   expect chosen(tab) == ["Learner Lane"] and tab.has_text(css(".coach"), "Demo:")
   expect tab.count(css(".strip .stage-soaped")) > 0
+}
+
+// Both sides of each width and height where the styles change, and then sizes at random. All are
+// at least 320 by 480, or 480 by 300.
+fn sizes() -> List<(Int, Int)> {
+  widths = [320, 479, 480, 639, 640, 1039, 1040, 2560]
+  edges = widths.flat_map(width => [300, 479, 480, 751, 752].map(height => (width, height)))
+  var dice = random.new(1)
+  drawn = List.filled_by(40, _ => (320 + dice.below(500), 300 + dice.below(400)))
+  (edges + drawn).filter(((width, height)) => width >= 480 or height >= 480)
+}
+
+fn at_every_size(tab: BrowserTab, flaws: fn(BoundingBox) -> List<Text>) {
+  for (width, height) in sizes() {
+    tab.resize(width, height)
+    found = flaws(BoundingBox { x: 0, y: 0, width: F64(width), height: F64(height) })
+    expect (width, height, found) == (width, height, [])
+  }
+}
+
+// Whatever is off the screen, or lies over another of them.
+fn misplaced(boxes: [BoundingBox], screen: BoundingBox) -> List<Text> {
+  var found = List<Text>()
+  for index, box in boxes {
+    if not is_inside(box, screen) { found.push("{box} is off the screen") }
+    if boxes[..index].any(other => other.overlaps(box)) { found.push("{box} is over another") }
+  }
+
+  found
+}
+
+fn flaws_of_a_run(tab: BrowserTab, screen: BoundingBox) -> List<Text> {
+  (hall, tiles) = (tab.bounding_box(css("canvas")), tab.bounding_boxes(css(".strip li")))
+  var found = misplaced(tab.bounding_boxes(css("button, .briefing, .strip li > svg")), screen)
+  if hall.height < 150.0 or not is_inside(hall, screen) { found.push("the hall is {hall}") }
+  if tiles.count(tile => is_inside(tile, screen)) != 15 { found.push("the strip is cut off") }
+  if not is_inside(tab.bounding_box(css("html")), screen) { found.push("the page scrolls") }
+  found
+}
+
+// These have the longest hint, the longest name, and a heading that's never hidden.
+type Outing = burst_main | long_name | trial
+
+fn set_out(tab: BrowserTab, outing: Outing) {
+  name = "W".repeat(24)
+  tab.store(:local, "bays", saved_text([(name, empty_plan)]))
+  choose(tab, if outing == :burst_main { "Burst Main" } else { name })
+  if outing == :trial { tab.click("Edit") }
+  tab.press_in(if outing == :trial { "Try" } else { "Drive" }, "enter")
+}
+
+fn open_with_touch(has_touch: Bool) -> BrowserTab {
+  if has_touch { open_on_phone(1280, 800) } else { open_game() }
+}
+
+test "at every size, a run has its hall, its whole strip and each of its buttons in view" {
+  set_time_limit(5m)
+  tab = open_with_touch(each(true, false))
+  set_out(tab, each(Outing.all))
+  at_every_size(tab, screen => flaws_of_a_run(tab, screen))
+}
+
+test "at every size, so does a long run, and its pause and its report have their buttons in view" {
+  set_time_limit(5m)
+  tab = open_on_phone(1280, 800)
+  tab.click("Copy")
+  tab.press_in("Try", "enter")
+  hold_keys(tab, ["up"], 100ms)
+  wait(5s)
+  hold_keys(tab, ["up"], 5.9s)
+  expect tab.texts(css(".dashboard b")) == ["11.00 s", "12/15"]
+  at_every_size(tab, screen => flaws_of_a_run(tab, screen))
+
+  tab.press("p")
+  at_every_size(tab, screen => misplaced(tab.bounding_boxes(css("dialog button")), screen))
+  tab.press("p")
+  hold_keys(tab, ["up"], 1s)
+  expect tab.is_visible("Wash again")
+  at_every_size(tab, screen => misplaced(tab.bounding_boxes(css("dialog button")), screen))
+}
+
+// The menu may scroll down, but not sideways.
+fn flaws_of_the_menu(tab: BrowserTab) -> List<Text> {
+  parts = css(".menu h1, .bays button, .mine-bar > *, .start, .coach, canvas, .strip")
+  var found = misplaced(tab.bounding_boxes(parts), tab.bounding_box(css("main")))
+  if hall_height(tab) < 120.0 { found.push("the hall is {hall_height(tab)} high") }
+  if tab.overflows_horizontally(css("html")) { found.push("the page scrolls sideways") }
+  found
+}
+
+test "at every size, the menu has a hall, however many bays are saved" {
+  set_time_limit(5m)
+  count = each(0, 1, 12)
+  tab = open_on_phone(1280, 800)
+  tab.store(:local, "bays", saved_text(twelve_bays()[..count]))
+
+  // A bay of the player's own has more buttons.
+  if count == 12 { choose(tab, "Bay 12") }
+  at_every_size(tab, _ => flaws_of_the_menu(tab))
 }
