@@ -28,6 +28,11 @@ inspection's buttons ignore taps for their first 0.7 s, since a thumb may still 
 screen they stay in view and never lie over a photo. The photos may scroll, but three fit whole at
 800 by 370.
 
+The game fits any screen from 320 by 480 pixels upright, and from 480 by 300 sideways. In a run or a
+trial, the hall is at least 150 pixels high. It, all fifteen panels of the strip and every button are
+in view without scrolling, and no button lies over another. The menu may scroll, and its hall is at
+least 120 pixels high however many bays are saved. That's only tested, at some sixty sizes.
+
 It's written in Stet, whose pages are experimental, and it has been tried only in Chromium.
 
     stet run --watch    # serves the page, and needs Node 22.15 or later

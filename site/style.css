@@ -14,14 +14,12 @@
   --radius: 0.6rem;
 }
 
-.game { display: flex; flex-direction: column }
-.game, .editor {
-  height: 100dvh;
-  background: var(--night);
-  color: #f2f8fd;
-}
+.game { display: flex; flex-direction: column; min-height: 100dvh }
+.game, .editor { background: var(--night); color: #f2f8fd }
 
-.hall { position: relative; flex: 1; min-height: 0 }
+/* The hall gets the room that's left over, and the page scrolls sooner than give it less than this. */
+.hall { position: relative; flex: 1; min-height: 150px }
+.menu ~ .hall { min-height: 120px }
 .hall canvas { position: absolute; width: 100%; height: 100% }
 
 h1, h2 { margin: 0; font-style: italic; font-weight: 900; letter-spacing: -0.03em }
@@ -89,6 +87,7 @@ h1, h2 { margin: 0; font-style: italic; font-weight: 900; letter-spacing: -0.03e
   display: grid;
   grid-template: "header header" auto "advice panel" auto "board panel" minmax(0, 1fr) "add panel" auto / minmax(0, 1fr) 20rem;
   gap: 0.5rem 1rem;
+  height: 100dvh;
   padding: 0.9rem 1.25rem;
 }
 .editor :is(input:not([type="range"]), select), .editor :is(header, .add, .which) button:not(.primary) { border-color: var(--edge); background-color: var(--slate) }
@@ -152,7 +151,7 @@ dialog { border: 2px solid var(--edge); background: var(--slate) }
   margin-inline: auto;
   padding: 0.25rem 1.25rem 0.6rem;
 }
-.strip > div { flex-basis: 0 }
+.strip > div { flex-basis: 0; min-width: 0 }
 .strip h2 { font: 700 0.68rem/1.5 var(--font-sans); letter-spacing: 0.12em; text-align: center; text-transform: uppercase; color: var(--mist) }
 .strip ul { display: flex; margin: 0; padding: 0; list-style: none }
 .strip li { position: relative; flex: 1; min-width: 0; margin: 0; font-size: 0.66rem; line-height: 1.2; text-align: center; white-space: nowrap }
@@ -261,7 +260,8 @@ dialog.inspection { display: flex; flex-direction: column; gap: 0; width: min(46
     position: absolute;
     inset: auto 0.6rem 0.6rem;
     display: grid;
-    grid-template: ". . . . throttle" 4rem "left right . drift brake" 4rem / 4.5rem 4.5rem 1fr 4.5rem 4.5rem;
+    grid-template: ". . . . throttle" 4rem "left right . drift brake" 4rem;
+    grid-template-columns: repeat(2, minmax(0, 4.5rem)) 1fr repeat(2, minmax(0, 4.5rem));
     gap: 0.4rem;
     touch-action: none;
     user-select: none;
@@ -279,20 +279,20 @@ dialog.inspection { display: flex; flex-direction: column; gap: 0; width: min(46
 
 /* Small screens */
 
-@media (width < 65rem) {
+@media (width < 65rem) or (height < 40rem) {
   .strip li { min-height: 2lh; white-space: normal; word-spacing: 100vw }
   .strip .stage-clean { padding-bottom: 1lh }
 }
 
 @media (width < 48rem) {
   .mine-bar button svg { display: none }
+  @media (height >= 30rem) { .bays { grid-template-columns: 1fr 1fr } }
 }
 
 @media (width < 40rem) {
   .menu { grid-template-columns: minmax(0, 1fr); padding-inline: 0.75rem }
   .menu .start { grid-area: auto; padding-block: 0.35rem }
   .menu:has(.mine) hgroup p { display: none }
-  .bays { grid-template-columns: 1fr 1fr }
   .mine-bar { gap: 0.3rem }
   .mine-bar h2 { display: grid; margin-right: auto; font-size: 1rem; line-height: 1.1 }
   .mine-bar button { padding-inline: 0.5rem; font-size: 0.875rem }
@@ -303,17 +303,34 @@ dialog.inspection { display: flex; flex-direction: column; gap: 0; width: min(46
   .dashboard { gap: 1rem; padding-inline: 0.75rem 0.25rem }
   .dashboard:not(.trial) h1 { display: none }
   .dashboard.trial { gap: 0.6rem }
-  .dashboard.trial :is(h1, b) { flex: none; font-size: 1.3rem }
+  .dashboard.trial :is(h1, b) { flex: initial; font-size: 1.3rem }
   .dashboard p { flex-direction: column; line-height: 1.1 }
   .coach { height: calc(2lh + 0.2rem) }
-  .strip { flex-wrap: wrap; padding-inline: 0.75rem; justify-content: center }
-  .strip > div { flex-basis: auto; max-width: max-content }
-  .strip li { flex: none; width: calc((100vw - 2.5rem) / 8) }
+  .strip { padding-inline: 0.75rem }
 }
 
-/* On a short phone, the menu would leave no room for the hall. */
+@media (width < 22.5rem) {
+  .dashboard.trial :is(h1, b) { font-size: 1.1rem }
+}
+
+/* The strip takes two rows. Wider pictures are taller too, so the screen's height limits its width. */
+@media (width < 40rem) and (height >= 30rem) {
+  .strip { container-type: inline-size; flex-wrap: wrap; justify-content: center; width: min(100%, 80dvh) }
+  .strip > div { flex-basis: auto; max-width: max-content }
+  .strip li { flex: none; width: calc((100cqw - 1rem) / 8) }
+}
+
+/* On a short phone, this saves some scrolling on the menu. */
 @media (width < 40rem) and (height < 47rem) {
   .menu hgroup p, .game:has(.mine) .strip { display: none }
+}
+
+/* In a hall this small, the briefing has to leave room for the van and the throttle. */
+@media (width < 40rem) and (height < 36rem) {
+  .hall .briefing { inset: 0.25rem 0 auto; gap: 0.1rem; padding: 0.3rem 0.6rem; font-size: 0.8rem }
+  .hall .briefing li { font-size: 0.9rem }
+  .hall .briefing :is(ol, .keys) { gap: 0.2rem 0.6rem }
+  @media (pointer: coarse) { .hall .briefing { right: 4.5rem } }
 }
 
 @media (width < 65rem) and (orientation: portrait) {
@@ -329,21 +346,32 @@ dialog.inspection { display: flex; flex-direction: column; gap: 0; width: min(46
   .piece-panel { gap: 0.2rem; padding: 0.3rem 0.4rem }
 }
 
-@media (height < 30rem) and (width >= 40rem) {
+@media (height < 30rem) {
   .mine-bar button { height: 2rem; min-height: 0; margin-bottom: 0.2rem; padding: 0 0.5rem; font-size: 0.875rem }
   .menu, .dashboard { padding-top: 0.2rem; row-gap: 0 }
   .menu hgroup p, .strip h2 { display: none }
-  .menu { grid-template-columns: auto minmax(0, 1fr) auto; padding-inline: 0.75rem }
   .menu hgroup { grid-column: 1; align-self: center }
   .menu h1 { font-size: 1.25rem }
-  .menu .start { grid-area: 2 / 3; padding: 0 1.5rem }
-  .bays { grid-area: 2 / 1 / auto / 3 }
   .bay { padding: 0.1rem 0.5rem; font-size: 0.875rem }
-  .mine-bar { grid-area: 1 / 2 / auto / 4; justify-content: end }
   .mine { margin-top: 0.1rem }
   .dashboard b { font-size: 1.2rem }
   .strip { padding-block: 0.1rem }
   .strip li { font-size: 0 }
+}
+
+@media (height < 30rem) and (width < 40rem) {
+  .menu { grid-template-columns: minmax(0, 1fr) auto; row-gap: 0.2rem }
+  .menu .start { grid-area: 1 / 2; padding: 0 1.5rem }
+  .bays { grid-column: 1 / -1; gap: 0.3rem }
+  .bays .bay { grid-template-columns: 1fr; padding-inline: 0.3rem; font-size: 0.8rem; line-height: 1.2 }
+  .coach { font-size: 0.8rem }
+}
+
+@media (height < 30rem) and (width >= 40rem) {
+  .menu { grid-template-columns: auto minmax(0, 1fr) auto; padding-inline: 0.75rem }
+  .menu .start { grid-area: 2 / 3; padding: 0 1.5rem }
+  .bays { grid-area: 2 / 1 / auto / 3 }
+  .mine-bar { grid-area: 1 / 2 / auto / 4; justify-content: end }
   .hall .briefing { inset: auto 0 0.6rem }
   .findings { padding-top: 0.6rem }
   .verdict :is(h2, strong, .stars) { font-size: 1.5rem }

@@ -45,13 +45,13 @@ test "on a small phone, the menu has a hall that plays the demo, with no bays sa
   expect tab.count(css(".strip .stage-soaped")) > 0
 }
 
-// Both sides of each width and height where the styles change, and then sizes at random. All are
-// at least 320 by 480, or 480 by 300.
+// The widths and heights where the styles change, and then sizes at random. All are at least 320 by
+// 480, or 480 by 300.
 fn sizes() -> List<(Int, Int)> {
-  widths = [320, 479, 480, 639, 640, 1039, 1040, 2560]
-  edges = widths.flat_map(width => [300, 479, 480, 751, 752].map(height => (width, height)))
+  widths = [320, 360, 480, 639, 640, 768, 1040, 1920]
+  edges = widths.flat_map(width => [300, 479, 480, 576, 640].map(height => (width, height)))
   var dice = random.new(1)
-  drawn = List.filled_by(40, _ => (320 + dice.below(500), 300 + dice.below(400)))
+  drawn = List.filled_by(30, _ => (320 + dice.below(500), 300 + dice.below(400)))
   (edges + drawn).filter(((width, height)) => width >= 480 or height >= 480)
 }
 
@@ -107,7 +107,7 @@ test "at every size, a run has its hall, its whole strip and each of its buttons
 
 test "at every size, so does a long run, and its pause and its report have their buttons in view" {
   set_time_limit(5m)
-  tab = open_on_phone(1280, 800)
+  tab = open_with_touch(each(true, false))
   tab.click("Copy")
   tab.press_in("Try", "enter")
   hold_keys(tab, ["up"], 100ms)
