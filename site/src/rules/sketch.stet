@@ -139,6 +139,19 @@ pub fn Sketch.settings(self) -> List<(Setting, Int)> {
 
 // A setting that the selected item doesn't have changes nothing.
 pub fn Sketch.set(edit self, setting: Setting, units: F64) {
+  // The selected item gets the nearest number that's allowed, and keeps its others.
+  claim @selected == old @selected and @settings().size == (old self).settings().size
+  claim every index, (other, was) in (old self).settings() {
+    @settings()[index] == (other, if other == setting { setting.nearest(units) } else { was })
+  }
+
+  // No other item changes.
+  claim @selected == :start or @plan.start == old @plan.start
+  claim @selected == :door or @plan.door == old @plan.door
+  claim @plan.pieces.size == old @plan.pieces.size and every index, piece in old @plan.pieces {
+    @selected == :piece(index) or @plan.pieces[index] == piece
+  }
+
   count = setting.nearest(units)
   match (@selected, setting) {
     (:start, _) => set_place(edit @plan.start, setting, count)
