@@ -175,8 +175,15 @@ nothing, so it neither lays lather nor sluices it. That's only tested.
 | Adjust it | Its sliders and fields, or the pink handles on a wall's ends and a nozzle's aim |
 | Remove a piece | The bin, Delete or Backspace |
 
-A typed number becomes the nearest that's allowed, and an aim goes round, so -90 is 270. The editor
-is only tested, by mouse, by keyboard alone, and by touch at 800 by 370 and 390 by 800.
+**A typed number ends up as the nearest that's allowed, on the piece that it was typed for,** however
+the field is left. The piece follows at each key, and an aim goes round, so -90 is 270. A field that's
+left with no number goes back to what it held before the typing began, or at the last Enter.
+
+- Proved: setting a number gives the selected item a value within its limits, and changes none of its
+  other numbers and no other item.
+- Only tested: that the value is the nearest, and that the fields set it, which is tried for every
+  kind of field and ten ways of leaving it. So is the rest of the editor, by mouse, by keyboard alone,
+  and by touch at 800 by 370 and 390 by 800.
 
 The proofs here and under Trials are about what each change does to the list of bays. It's only
 tested that the page asks for the right change to the right bay, and that the list is stored and read

@@ -92,15 +92,23 @@ pub view PiecePanel(edit sketch: Sketch) {
 
 // A slider for roughly, and a field for exactly. The keyboard needs only the field.
 view Dial(setting: Setting, units: F64, on.set: F64) {
-  // A number that isn't allowed waits here until it's finished, and then becomes the nearest that
-  // is.
+  // A field can be taken away unawares, so the piece gets the nearest allowed number at every key.
+  // Only the text waits until it's finished.
   var typed: F64? = units
-  fn snapped() -> F64 { setting.in_units(setting.nearest(@typed else units)) }
+  var before_typing = units
+  fn snapped() -> F64 {
+    setting.in_units(setting.nearest(@typed else @before_typing))
+  }
+
+  fn settle_on(number: F64) {
+    @typed = number
+    @before_typing = number
+  }
 
   task follow_the_piece {
     restart on units
 
-    @typed = units
+    if units != snapped() { settle_on(units) }
   }
 
   (least, most) = (setting.in_units(setting.least), setting.in_units(setting.most))
@@ -128,11 +136,9 @@ view Dial(setting: Setting, units: F64, on.set: F64) {
       max={most}
       step={setting.in_units(1)}
       value={edit @typed}
-      on.input={if @typed == snapped() { on.set(snapped()) }}
-      on.change={
-        @typed = snapped()
-        on.set(snapped())
-      }
+      on.input={on.set(snapped())}
+      on.change={settle_on(snapped())}
+      on.blur={settle_on(snapped())}
     />
     <small>{setting.unit}</small>
   </div>

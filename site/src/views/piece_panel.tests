@@ -136,6 +136,7 @@ test "however a field is left, its own piece gets the nearest number, and no oth
   set_time_limit(3m)
   way = each(Way.all)
   tab = open_with([("Mine", before_typing)])
+  tab.resize(800, 370)
   choose(tab, "Mine")
   tab.click("Edit")
   for (item, label, keys, number) in entries {
@@ -165,5 +166,28 @@ test "an emptied field goes back to its latest number, however that was set" {
     tab.focus("X")
     press_each(tab, "ctrl+a 9 backspace tab")
     expect (keys, tab.value("X"), tab.value("X slider")) == (keys, number, number)
+  }
+}
+
+test "a finger that drags the piece has the last word over a field that still has the focus" {
+  text = each("25", "")
+  tab = copy_with_lower_brush_selected()
+  tab.type("Y", text)
+  tab.finger_down(css(".board svg"), 27, if text == "" { 15 } else { 24 })
+  tab.finger_move(css(".board svg"), 27, 19)
+  tab.finger_up()
+  tab.press("tab")
+  expect tab.value("Y") == "19"
+  tab.click("Save")
+  expect saved_plans(tab)[0].pieces[5] == :brush(place(27, 19), :clockwise, 40)
+}
+
+// Stet takes it for no number. The browser skips the comma, so it may send no change event.
+test "a field isn't left blank by a stray comma" {
+  tab = copy_with_lower_brush_selected()
+  for keys in ["3 0", "3 , 0", "4 , 5"] {
+    tab.focus("X")
+    press_each(tab, "ctrl+a {keys} tab")
+    expect (keys, tab.value("X"), tab.value("X slider")) == (keys, "30", "30")
   }
 }
