@@ -254,6 +254,9 @@ the selection are as they were left. A key that's still held does nothing there 
 again, even in a field. A link that's pasted in waits until the edit is over. Cancel discards the
 trials, and leaves the same bay chosen as before. Muting is remembered, as in any run.
 
+After a tap or a click on "Back to editor", at the report or in the pause, the editor ignores another
+within 40 pixels of that spot for half a second. Keys and presses elsewhere work at once.
+
 - Proved: the step that records a finished run in one of My bays is never taken during a trial.
 - Only tested: the rest, including that a trial isn't saved in some other way, and leaves the built-in
   bays' records alone. It's tried by mouse, by keyboard alone, and by touch at 800 by 370 and 390 by 800.

@@ -125,6 +125,9 @@ h1, h2 { margin: 0; font-style: italic; font-weight: 900; letter-spacing: -0.03e
 .dial input[type="number"] { padding-inline: 0.4rem }
 .dial small { color: var(--mist) }
 
+/* A finger seldom lands on the same pixel twice. */
+.tap-shield { position: fixed; z-index: 1; width: 5rem; height: 5rem; translate: -50% -50%; touch-action: none }
+
 /* With room, the panel goes below. It's as high for any piece, so that the hall holds still. */
 @media (width >= 65rem) and (height >= 42rem) {
   .editor { grid-template: "header" "advice" "board" minmax(0, 1fr) "add" "panel" / minmax(0, 1fr); padding-inline: max(1.25rem, 50vw - 40rem) }

@@ -7,6 +7,7 @@ import ../rules/panels { panel_count }
 import ../rules/run { clock_text }
 import ../sound
 import ./coach { Briefing }
+import ./tap_shield
 
 pub view Dashboard() {
   <header class="dashboard" class.trial={game.is_trial}>
@@ -41,7 +42,12 @@ pub view Dashboard() {
 }
 
 pub view LeaveButton() {
-  <button on.click={game.leave()}>
+  <button
+    on.click={
+      if game.is_trial { tap_shield.raise(event) }
+      game.leave()
+    }
+  >
     if game.is_trial { "Back to editor" } else { "All bays" }
   </button>
 }

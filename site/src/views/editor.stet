@@ -10,6 +10,7 @@ import ../rules/sketch { Sketch, item_at_fault }
 import ../rules/trials { Trials }
 import ./drawing_board { DrawingBoard }
 import ./piece_panel { AddButtons, PiecePanel, title_of }
+import ./tap_shield { TapShield }
 
 fn reason(fault: Fault, sketch: Sketch) -> Text {
   title = title_of(item_at_fault(fault), sketch.plan)
@@ -129,6 +130,7 @@ pub view Editor(job: Job, children: view(), on.close) {
     <DrawingBoard sketch={edit @sketch}/>
     <AddButtons sketch={edit @sketch}/>
     <PiecePanel sketch={edit @sketch}/>
+    <TapShield/>
   </main>
 }
 

@@ -37,7 +37,8 @@ fn try_with_soap_selected(width: Int, height: Int) -> BrowserTab {
 
 test "a double tap on Back to editor changes nothing, and a second later a slider works" {
   set_time_limit(2m)
-  (width, height, share) = each((800, 370, 0.93), (360, 640, 0.5))
+  (width, height, share, slider_below, was) =
+    each((800, 370, 0.93, "Reach", "8"), (360, 640, 0.5, "Y", "6"))
   tab = try_with_soap_selected(width, height)
   tab.finger_down("Throttle", 20, 20)
   wait(7.5s)
@@ -51,8 +52,8 @@ test "a double tap on Back to editor changes nothing, and a second later a slide
   expect tab.is_visible("Best trial: 3 missed in 6.34 s")
 
   wait(1s)
-  press_at(tab, point_in(tab, "Reach slider", 0.99))
-  expect tab.value("Reach") == "14"
+  press_at(tab, spot)
+  expect tab.value(slider_below) != was and tab.count(css(".best-trial")) == 0
 }
 
 // The van starts by the door, so that a trial is short. A nozzle has the most settings.
