@@ -1,6 +1,6 @@
 import test_tabs { BrowserTab, css, open_blank_tab, wait }
 import unicode
-import ./driver { hold_keys, panels_on_canvas, replay, start_driving, start_driving_in }
+import ./driver { clock, hold_keys, panels_on_canvas, replay, start_driving, start_driving_in }
 
 with test_tabs
 
@@ -149,4 +149,20 @@ test "Enter and Space still press a button once, however long they're held" {
   tab.key_repeat(key)
   tab.key_up(key)
   expect not tab.is_visible("Keep driving") and tab.is_focused("Pause")
+}
+
+test "Tab reaches Restart in a run, where Space is the handbrake and Enter restarts" {
+  tab = start_driving()
+  tab.key_down("up")
+  wait(1s)
+  for button in ["Mute", "Restart"] {
+    tab.press("tab")
+    expect (button, tab.is_focused(button)) == (button, true)
+  }
+
+  hold_keys(tab, ["space"], 500ms)
+  tab.key_up("up")
+  expect clock(tab) == "1.50 s"
+  tab.press("enter")
+  expect clock(tab) == "0.00 s"
 }
