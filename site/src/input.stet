@@ -31,6 +31,7 @@ table command_named(name: Str) -> Command? {
 fn command_of(code: Str, key: Str) -> Command? {
   // On no layout does a key that drives also restart, pause or mute.
   claim if code is "KeyW" | "KeyA" | "KeyS" | "KeyD" { result is none }
+  claim if code is "ArrowUp" | "ArrowLeft" | "ArrowDown" | "ArrowRight" | "Space" { result is none }
 
   if control_of(code) is not none { return none }
 

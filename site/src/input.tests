@@ -1,6 +1,7 @@
 import test_tabs { BrowserTab, css, open_blank_tab, wait }
 import unicode
-import ./driver { clock, hold_keys, panels_on_canvas, replay, start_driving, start_driving_in }
+import ./driver { clock, drive, hold_keys, open_game, panels_on_canvas, replay }
+import ./driver { start_driving, start_driving_in }
 
 with test_tabs
 
@@ -165,4 +166,67 @@ test "Tab reaches Restart in a run, where Space is the handbrake and Enter resta
   expect clock(tab) == "1.50 s"
   tab.press("enter")
   expect clock(tab) == "0.00 s"
+}
+
+const tools = ["Mute", "Restart", "Pause"]
+
+type Arrival = drive | trial | wash_again | click_on_hall
+
+test "however a run began, Tab and Shift+Tab go through its three buttons in order" {
+  set_time_limit(2m)
+  arrival = each(Arrival.all)
+  (key, order) = each(("tab", tools[..]), ("shift+tab", tools.reversed()[..]))
+  tab = open_game()
+  if arrival == :trial { tab.click("Copy") }
+  tab.click(if arrival == :trial { "Try" } else { "Drive" })
+  if arrival == :click_on_hall { tab.click(css("canvas")) }
+  if arrival == :wash_again {
+    hold_keys(tab, ["up"], 6.5s)
+    tab.click("Wash again")
+  }
+
+  for button in order {
+    tab.press(key)
+    expect (button, tab.is_focused(button)) == (button, true)
+  }
+}
+
+test "whichever button has the focus, the keys that drive only drive" {
+  set_time_limit(2m)
+  button = each(tools)
+  tab = start_driving_in(:backward)
+  tab.focus(button)
+  drive(tab, maneuver)
+  expect_the_maneuver(tab)
+
+  // With a modifier, a key is left to the browser, which would take Space to press the button.
+  before = tab.screen()
+  for key in ["up", "left", "down", "right", "w", "a", "s", "d", "space"] {
+    tab.press("ctrl+{key}")
+    expect (key, tab.screen(), tab.is_focused(button)) == (key, before, true)
+    tab.key_down(key)
+    tab.key_down("alt")
+    tab.key_repeat(key)
+    tab.key_up(key)
+    tab.key_up("alt")
+    expect (key, tab.screen(), tab.is_focused(button)) == (key, before, true)
+  }
+}
+
+test "Enter presses the focused button once, however long it's held" {
+  (button, shown, time) = each(
+    ("Mute", "Unmute", "2.00 s"),
+    ("Restart", "Mute", "1.00 s"),
+    ("Pause", "Keep driving", "1.00 s"),
+  )
+
+  tab = start_driving()
+  hold_keys(tab, ["up"], 1s)
+  tab.focus(button)
+  tab.key_down("enter")
+  hold_keys(tab, ["up"], 1s)
+  for _ in 0..3 {
+    tab.key_repeat("enter")
+    expect tab.is_visible(shown) and clock(tab) == time
+  }
 }
