@@ -15,8 +15,10 @@ You can also build bays of your own, and send them to a friend (see My bays).
 | Pull the handbrake | Space. Hold it with throttle and steering to pirouette |
 | Restart, pause or mute | R, P or M |
 
-Escape pauses too. Holding it, R, P or M counts as one press, and keys with Ctrl, Alt or Meta are
-left to the browser. M works in a pause too, and R in a pause and at the inspection.
+Escape pauses too. In a run or a trial, Tab and Shift+Tab go round the Mute, Restart and Pause buttons,
+and Enter presses the one that has the focus. Holding Enter, Escape, R, P or M counts as one press. Keys
+that the game has no use for, and keys with Ctrl, Alt or Meta, are left to the browser. M works in a
+pause too, and R in a pause and at the inspection.
 
 W, A, S and D go by their place on the keyboard, and a key in one of those places is never R, P or
 M. Any other key goes by its letter, or by its place on a US keyboard if it types a character
@@ -131,10 +133,13 @@ three. A bay's record is its cleanest run, and of those the fastest. A saved one
   and no demo, that one bay's damaged record doesn't stop the others being read, and that two tabs
   keep each other's records.
 
-**A key that drives never restarts, pauses or mutes.**
+**A key that drives never restarts, pauses or mutes,** whatever has the focus in a run. Space is only
+the handbrake there, though it presses a button in the pause or the report, as on any page.
 
-- Proved: a key in the place of W, A, S or D never counts as R, P or M, whatever it types.
-- Only tested: which keys do count, on seven layouts, and that each screen goes by that.
+- Proved: an arrow, Space or a key in the place of W, A, S or D never counts as R, P or M, whatever it
+  types.
+- Only tested: which keys do count, on seven layouts, and that each screen goes by that. So is that no
+  driving key presses a focused button in a run, and that a run cancels only the keys that it uses.
 
 **Muting silences the game.**
 

@@ -6,7 +6,7 @@ import ./input
 import ./my_bays
 import ./paint/scene
 import ./sound
-import ./views/bars { Dashboard, PauseDialog }
+import ./views/bars { Dashboard, PauseDialog, tab_to_next_tool }
 import ./views/coach { Briefing, Coach }
 import ./views/editor { Editor, Job }
 import ./views/inspection { Inspection }
@@ -48,9 +48,20 @@ fn press_key(event: KeyEvent) {
       :restart => game.start(game.venue)
       :pause | :escape => game.pause()
     }
+  } else if event.key == "Tab" {
+    tab_to_next_tool(event.shift)
+  } else if input.command_of(event.code, event.key) is none {
+    return
   }
 
   event.prevent_default()
+}
+
+fn release_key(event: KeyEvent) {
+  input.release(event.code)
+
+  // Space would press the focused button now, if a modifier had left it to the browser.
+  if game.phase == :driving and event.code == "Space" { event.prevent_default() }
 }
 
 // What the editor has been opened on, while it's open.
@@ -71,7 +82,7 @@ view Page() {
 }
 
 view Game() {
-  <main class="game dark" on.keydown={press_key(event)} on.keyup={input.release(event.code)}>
+  <main class="game dark" on.keydown={press_key(event)} on.keyup={release_key(event)}>
     if game.phase == :choosing { <Menu on.edit={@job = value}/> } else { <Dashboard/> }
     <Coach/>
     <div class="hall">

@@ -28,7 +28,7 @@ table command_named(name: Str) -> Command? {
 }
 
 // `code` is the key's place, and `key` is what it types.
-fn command_of(code: Str, key: Str) -> Command? {
+pub fn command_of(code: Str, key: Str) -> Command? {
   // On no layout does a key that drives also restart, pause or mute.
   claim if code is "KeyW" | "KeyA" | "KeyS" | "KeyD" { result is none }
   claim if code is "ArrowUp" | "ArrowLeft" | "ArrowDown" | "ArrowRight" | "Space" { result is none }

@@ -172,7 +172,7 @@ const tools = ["Mute", "Restart", "Pause"]
 
 type Arrival = drive | trial | wash_again | click_on_hall
 
-test "however a run began, Tab and Shift+Tab go through its three buttons in order" {
+test "however a run began, Tab and Shift+Tab go round its three buttons in order" {
   set_time_limit(2m)
   arrival = each(Arrival.all)
   (key, order) = each(("tab", tools[..]), ("shift+tab", tools.reversed()[..]))
@@ -185,7 +185,7 @@ test "however a run began, Tab and Shift+Tab go through its three buttons in ord
     tab.click("Wash again")
   }
 
-  for button in order {
+  for button in order + order {
     tab.press(key)
     expect (button, tab.is_focused(button)) == (button, true)
   }

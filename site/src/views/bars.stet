@@ -1,4 +1,5 @@
 // The bar at the top during a run, and the pause.
+import browser
 import icons { Icon }
 import widgets/dialog
 import ../game
@@ -25,20 +26,32 @@ pub view Dashboard() {
     <p class="tally"><b>"{game.run.body.clean_count()}/{panel_count}"</b> <small>"clean"</small></p>
     <div class="tools">
       <button
+        id="mute"
         class="ghost icon"
         aria-label={if sound.is_on { "Mute" } else { "Unmute" }}
         on.click={sound.toggle()}
       >
         <Icon name={if sound.is_on { icons.volume_2 } else { icons.volume_x }}/>
       </button>
-      <button class="ghost icon" aria-label="Restart" on.click={game.start(game.venue)}>
+      <button id="restart" class="ghost icon" aria-label="Restart" on.click={game.start(game.venue)}>
         <Icon name={icons.rotate_ccw}/>
       </button>
-      <button class="ghost icon" aria-label="Pause" on.click={game.pause()}>
+      <button id="pause" class="ghost icon" aria-label="Pause" on.click={game.pause()}>
         <Icon name={icons.pause}/>
       </button>
     </div>
   </header>
+}
+
+// Tab goes round the three buttons, since leaving the page would pause the run.
+pub fn tab_to_next_tool(is_backward: Bool) {
+  tools = ["mute", "restart", "pause"]
+  next = match tools.find(document.active_element?.id else "") {
+    some(at) => (at + if is_backward { -1 } else { 1 }).floor_mod(tools.size)
+    none => if is_backward { tools.size - 1 } else { 0 }
+  }
+
+  Window.focus(tools[next])
 }
 
 pub view LeaveButton() {
