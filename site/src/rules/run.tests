@@ -475,3 +475,24 @@ test "in any bay that can be saved, the van starts clear and stays in the hall" 
     expect run.van.position.x > 0.0 and 0.0 < run.van.position.y < 24.0
   }
 }
+
+const soap_above = Piece.nozzle(place(20, 5), :soap, 90, 56, 160)
+
+// The van stands at (20, 12), with the handbrake and the throttle held.
+fn soaped_after(ticks: Int, pieces: [Piece]) -> List<Panel> {
+  var run = Run.in_design(Plan { ..empty_plan, start: place(20, 12), pieces })
+  for _ in 0..ticks { run.tick(Controls { pedal: 1, handbrake: true }) }
+  Panel.all.filter(panel => run.body.stage(panel) == :soaped)
+}
+
+test "another nozzle's spout shelters the van" {
+  expect soaped_after(120, [soap_above, :nozzle(place(20, 8), :water, 0, 56, 160)])
+    == [:left_wing, :left_cab_door]
+  expect soaped_after(120, [soap_above, :nozzle(place(20, 6), :water, 0, 56, 160)]) == [:left_wing]
+}
+
+test "a spout stops neither its own jets nor those of a nozzle on the same spot" {
+  left_side = Panel.all.filter(panel => panel.side == :left)
+  expect soaped_after(12, [soap_above]) == left_side
+  expect soaped_after(6, [soap_above, soap_above]) == left_side
+}
