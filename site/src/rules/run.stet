@@ -53,11 +53,17 @@ spec fn all_that_stands(layout: Layout, radius_of: fn(Brush) -> F64) -> [Solid] 
     + layout.brushes.map(brush => pillar(brush.center, radius_of(brush)))
 }
 
+// All of that stops a nozzle's jets, and so does each spout whose mouth is somewhere else.
+spec fn in_the_way_of(nozzle: Nozzle, layout: Layout) -> [Solid] {
+  others = layout.nozzles.filter(other => other.position != nozzle.position)
+  all_that_stands(layout, brush => brush.radius) + others.map(other => other.spout())
+}
+
 // Each nozzle has its own fan, of its own liquid, which is thrown at the van where it is now.
 spec fn Run.is_aimed(self) -> Bool {
   @fans.size == @layout.nozzles.size and every index, nozzle in @layout.nozzles {
     @fans[index].liquid == nozzle.liquid
-      and nozzle.throws(@fans[index].jets, @van.pose(), @stops_spray)
+      and nozzle.throws(@fans[index].jets, @van.pose(), in_the_way_of(nozzle, @layout))
   }
 }
 

@@ -496,3 +496,35 @@ test "a spout stops neither its own jets nor those of a nozzle on the same spot"
   expect soaped_after(12, [soap_above]) == left_side
   expect soaped_after(6, [soap_above, soap_above]) == left_side
 }
+
+// A nozzle on the grid, within two meters of the others, so that they often hide or bury each
+// other.
+type Step = Int where 0 <= it <= 4
+data Huddled { across: Step, down: Step, aim: Percent }
+
+fn Huddled.nozzle(self) -> Nozzle {
+  position = xy(19, 6) + xy(F64(@across), F64(@down)) / 2.0
+  Nozzle { liquid: :soap, position, aim: F64(@aim) * 3.6, spread: 90 }
+}
+
+// This goes by what stops the van, and not by the list of what stops spray.
+test "a jet passes through nothing hard but a spout at its mouth, and stops only at something" (
+  huddle: [Huddled; 4],
+) {
+  set_time_limit(2m)
+  run = parked_among(huddle.map(member => member.nozzle()), [])
+  for index, nozzle in run.layout.nozzles {
+    hard = run.stops_van.filter(solid => solid.radius != 0.2 or solid.spine.to != nozzle.position)
+    for jet in run.fans[index].jets {
+      var walked = 0.0
+      while walked < jet.length {
+        expect hard.all(solid => solid.distance_to(jet.ray.point_at(walked)) > -1e-6)
+        walked += 0.1
+      }
+
+      expect jet.length == nozzle.reach
+        or jet.panel is not none
+        or hard.any(solid => solid.distance_to(jet.end()) < 1e-6)
+    }
+  }
+}
