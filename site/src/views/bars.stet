@@ -33,7 +33,12 @@ pub view Dashboard() {
       >
         <Icon name={if sound.is_on { icons.volume_2 } else { icons.volume_x }}/>
       </button>
-      <button id="restart" class="ghost icon" aria-label="Restart" on.click={game.start(game.venue)}>
+      <button
+        id="restart"
+        class="ghost icon"
+        aria-label="Restart"
+        on.click={game.start(game.venue)}
+      >
         <Icon name={icons.rotate_ccw}/>
       </button>
       <button id="pause" class="ghost icon" aria-label="Pause" on.click={game.pause()}>
