@@ -80,16 +80,17 @@ as a named meter. The panel keeps its stage's look, and a clean one with a warni
   of two drives, and at the exit of two more.
 
 **Spray reaches only the panels that face it with nothing in between.** A nozzle throws thirteen
-jets. Walls, pillars, brushes, other nozzles' posts and the van itself all stop them, but the short
-spout on a post doesn't. Only the jets count, so a panel that lies between two of them stays dry.
-That can happen at a glancing angle, or far out in a wide fan.
+jets. Walls, pillars, brushes, other nozzles' posts and spouts, and the van itself all stop them. A
+spout doesn't stop its own jets, or those of a nozzle whose mouth is on the same spot. Only the jets
+count, so a panel that lies between two of them stays dry. That can happen at a glancing angle, or far
+out in a wide fan.
 
 - Proved of every tick of a run: a jet ends at the first of those things that it meets. It wets a
   panel only if the panel faces it, is in reach, and has none of them in the way. It does wet such a
   panel, unless it lands just on the seam between two.
 - Only tested: the geometry that those proofs share with the code, which says where the panels, the
-  posts and the hall's own walls are, how a fan spreads, which way a panel faces and how far a jet
-  goes before it meets something. It's compared with walking along each jet in generated scenes.
+  posts, the spouts and the hall's own walls are, how a fan spreads, which way a panel faces and how far
+  a jet goes before it meets something. It's compared with walking along each jet in generated scenes.
   That the spray is drawn no further than its jets go is only tested too.
 
 **The inspection counts exactly the panels still shown as dirty or soapy.**

@@ -36,11 +36,13 @@ pub type Run {
   pub readonly rubs: List<Vector> = [],
   pub readonly impact: F64 = 0.0,
 
-  // Bristles stop spray, though the van can sink into them.
+  // Bristles stop spray, though the van can sink into them. Each nozzle has its own list.
   stops_van: List<Solid>,
-  stops_spray: List<Solid>,
+  stops_spray: List<List<Solid>>,
 }
-  claim identical(@stops_spray, all_that_stands(@layout, brush => brush.radius))
+  claim @stops_spray.size == @layout.nozzles.size and every index, nozzle in @layout.nozzles {
+    identical(@stops_spray[index], in_the_way_of(nozzle, @layout))
+  }
   claim identical(
     @stops_van,
     all_that_stands(@layout, _ => shaft_radius) + @layout.nozzles.map(nozzle => nozzle.spout()),
@@ -126,17 +128,25 @@ pub fn Run.in_design(design: Design) -> Run {
 
 fn Run.laid_out(take layout: Layout) -> Run {
   fixed = layout.walls() + layout.nozzles.map(nozzle => nozzle.post())
+  bristles = layout.brushes.map(brush => brush.bristles())
   var run = Run {
     van: Van { position: layout.start },
     stops_van: fixed
       + layout.brushes.map(brush => brush.shaft())
       + layout.nozzles.map(nozzle => nozzle.spout()),
-    stops_spray: fixed + layout.brushes.map(brush => brush.bristles()),
+    stops_spray: layout.nozzles.map(
+      nozzle => fixed + bristles + spouts_away_from(nozzle.position, layout.nozzles)
+    ),
     layout,
   }
 
   run.aim_nozzles()
   run
+}
+
+// A jet starts inside any spout that ends at its mouth, so those can't stop it.
+fn spouts_away_from(mouth: Vector, nozzles: [Nozzle]) -> List<Solid> {
+  nozzles.filter(nozzle => nozzle.position != mouth).map(nozzle => nozzle.spout())
 }
 
 // The spray as it would fall, for the editor to show. The layout may be one that can't be driven.
@@ -246,13 +256,19 @@ fn Run.move_van(edit self, controls: Controls) {
 
 fn Run.aim_nozzles(edit self) {
   pose = @van.pose()
-  @fans = @layout.nozzles.map(nozzle => Fan {
-    liquid: nozzle.liquid,
-    jets: nozzle.jets(pose, @stops_spray),
+  @fans = List.filled_by(@layout.nozzles.size, index => {
+    nozzle = @layout.nozzles[index]
+    Fan { liquid: nozzle.liquid, jets: nozzle.jets(pose, @stops_spray[index]) }
   })
 }
 
 fn Run.wash(edit self) {
+  claim identical(self, Run { ..old self, body: @body, changed: @changed })
+  claim every panel: Panel {
+    doses = doses_for(panel, @van.pose(), @fans, @layout.brushes)
+    identical(@body.coat(panel), (old @body).coat(panel).after_all(doses))
+  }
+
   pose = @van.pose()
   @changed.clear()
   for at, panel in Panel.all {

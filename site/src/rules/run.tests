@@ -528,3 +528,12 @@ test "a jet passes through nothing hard but a spout at its mouth, and stops only
     }
   }
 }
+
+test "in a built-in bay, no jet comes to another nozzle's spout" {
+  nozzles = each(Bay.all).layout().nozzles
+  for nozzle in nozzles {
+    spouts = spouts_away_from(nozzle.position, nozzles)
+    expect nozzle.jets(Van { position: xy(99, 99) }.pose(), spouts)
+      .all(jet => jet.length == nozzle.reach)
+  }
+}

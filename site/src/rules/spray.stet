@@ -133,7 +133,7 @@ fn Nozzle.ray(self, index: Int) -> Ray {
 // The post that carries the nozzle stands just behind it.
 pub fn Nozzle.post(self) -> Solid { pillar(@position - toward(@aim.to_radians()) * 0.7, 0.6) }
 
-// The spout runs from the post to the mouth, where the jets start. It stops the van, and not spray.
+// The spout runs from the post to the mouth, where the jets start.
 pub fn Nozzle.spout(self) -> Solid {
   Solid { spine: Segment { from: @post().spine.from, to: @position }, radius: 0.2 }
 }

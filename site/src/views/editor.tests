@@ -339,3 +339,20 @@ test "nothing that someone does at random in the editor breaks the page" {
   tab.click("Add wall")
   tab.run_random_steps(40)
 }
+
+test "a saved bay whose spout casts a shadow keeps its record, and the strip shows that shadow" {
+  pieces: List<Piece> = [
+    :nozzle(place(20, 5), :soap, 90, 56, 160),
+    :nozzle(place(20, 8), :water, 0, 56, 160),
+  ]
+
+  line = saved_text([("Mine", Plan { ..empty_plan, start: place(20, 12), pieces })])
+  tab = open_game()
+  tab.store(:local, "bays", line.replace(`"design"`, `"best":{"missed":0,"ticks":678},"design"`))
+  expect listed(tab) == ["Mine, {washed}"]
+  choose(tab, "Mine")
+  tab.click("Drive")
+  hold_keys(tab, ["space", "up"], 1.2s)
+  expect tab.texts(css(".strip .stage-soaped"))
+    == ["Left wing: needs scrub", "Left cab door: needs scrub"]
+}
