@@ -59,9 +59,14 @@ fn Ray.distance_to_circle(self, center: Vector, radius: F64) -> F64 {
 }
 
 pub fn Ray.distance_to_solid(self, solid: Solid) -> F64 {
-  if solid.distance_to(@origin) <= 0.0 { return 0.0 }
-
   Segment { from, to } = solid.spine
+
+  // Most solids are well off to one side of the ray, which is quick to tell.
+  (one, other) = ((from - @origin).cross(@direction), (to - @origin).cross(@direction))
+  clearance = solid.radius + 0.01
+  if min(one, other) > clearance or max(one, other) < -clearance { return miss }
+
+  if solid.distance_to(@origin) <= 0.0 { return 0.0 }
   ends = min(@distance_to_circle(from, solid.radius), @distance_to_circle(to, solid.radius))
   shift = solid.spine.normal()
     * if solid.spine.faces(@origin) { solid.radius } else { -solid.radius }

@@ -25,3 +25,10 @@ test "a ray stops at the surface of a pillar or a wall" {
   expect east.distance_to_solid(Solid { spine: between(xy(4, 3), xy(4, -3)), radius: 0.5 }) == 3.5
   expect east.distance_to_solid(Solid { spine: between(xy(9, 0), xy(4, 0)), radius: 0.5 }) == 3.5
 }
+
+test "a ray that grazes a solid on either side meets it, and one that just clears it doesn't" {
+  side = each(-1.0, 1.0)
+  spine = between(xy(4, side), xy(6, side * 9.0))
+  expect east.distance_to_solid(Solid { spine, radius: 1.0 }) == 4.0
+  expect east.distance_to_solid(Solid { spine, radius: 0.999 }) == miss
+}
