@@ -15,10 +15,10 @@ You can also build bays of your own, and send them to a friend (see My bays).
 | Pull the handbrake | Space. Hold it with throttle and steering to pirouette |
 | Restart, pause or mute | R, P or M |
 
-Escape pauses too. In a run or a trial, Tab and Shift+Tab go round the Mute, Restart and Pause buttons,
-and Enter presses the one that has the focus. Holding Enter, Escape, R, P or M counts as one press. Keys
-that the game has no use for, and keys with Ctrl, Alt or Meta, are left to the browser. M works in a
-pause too, and R in a pause and at the inspection.
+Escape pauses too. In a run or a trial, Tab and Shift+Tab go round the Mute, Restart and Pause
+buttons, and Enter presses the one that has the focus. Holding Enter, Escape, R, P or M counts as
+one press. Keys that the game has no use for, and keys with Ctrl, Alt or Meta, are left to the
+browser. M works in a pause too, and R in a pause and at the inspection.
 
 W, A, S and D go by their place on the keyboard, and a key in one of those places is never R, P or
 M. Any other key goes by its letter, or by its place on a US keyboard if it types a character
@@ -82,16 +82,16 @@ as a named meter. The panel keeps its stage's look, and a clean one with a warni
 **Spray reaches only the panels that face it with nothing in between.** A nozzle throws thirteen
 jets. Walls, pillars, brushes, other nozzles' posts and spouts, and the van itself all stop them. A
 spout doesn't stop its own jets, or those of a nozzle whose mouth is on the same spot. Only the jets
-count, so a panel that lies between two of them stays dry. That can happen at a glancing angle, or far
-out in a wide fan.
+count, so a panel that lies between two of them stays dry. That can happen at a glancing angle, or
+far out in a wide fan.
 
 - Proved of every tick of a run: a jet ends at the first of those things that it meets. It wets a
   panel only if the panel faces it, is in reach, and has none of them in the way. It does wet such a
   panel, unless it lands just on the seam between two.
 - Only tested: the geometry that those proofs share with the code, which says where the panels, the
-  posts, the spouts and the hall's own walls are, how a fan spreads, which way a panel faces and how far
-  a jet goes before it meets something. It's compared with walking along each jet in generated scenes.
-  That the spray is drawn no further than its jets go is only tested too.
+  posts, the spouts and the hall's own walls are, how a fan spreads, which way a panel faces and how
+  far a jet goes before it meets something. It's compared with walking along each jet in generated
+  scenes. That the spray is drawn no further than its jets go is only tested too.
 
 **The inspection counts exactly the panels still shown as dirty or soapy.**
 
@@ -137,10 +137,11 @@ three. A bay's record is its cleanest run, and of those the fastest. A saved one
 **A key that drives never restarts, pauses or mutes,** whatever has the focus in a run. Space is only
 the handbrake there, though it presses a button in the pause or the report, as on any page.
 
-- Proved: an arrow, Space or a key in the place of W, A, S or D never counts as R, P or M, whatever it
-  types.
-- Only tested: which keys do count, on seven layouts, and that each screen goes by that. So is that no
-  driving key presses a focused button in a run, and that a run cancels only the keys that it uses.
+- Proved: an arrow, Space or a key in the place of W, A, S or D never counts as R, P or M, whatever
+  it types.
+- Only tested: which keys do count, on seven layouts, and that each screen goes by that. So is that
+  no driving key presses a focused button in a run, and that a run cancels only the keys that it
+  uses.
 
 **Muting silences the game.**
 
@@ -181,19 +182,20 @@ nothing, so it neither lays lather nor sluices it. That's only tested.
 | Adjust it | Its sliders and fields, or the pink handles on a wall's ends and a nozzle's aim |
 | Remove a piece | The bin, Delete or Backspace |
 
-**A typed number ends up as the nearest that's allowed, on the piece that it was typed for,** however
-the field is left. The piece follows at each key, and an aim goes round, so -90 is 270. A field that's
-left with no number goes back to what it held before the typing began, or at the last Enter.
+**A typed number ends up as the nearest that's allowed, on the piece that it was typed for,**
+however the field is left. The piece follows at each key, and an aim goes round, so -90 is 270. A
+field that's left with no number goes back to what it held before the typing began, or at the last
+Enter.
 
 - Proved: setting a number gives the selected item a value within its limits, and changes none of its
   other numbers and no other item.
 - Only tested: that the value is the nearest, and that the fields set it, which is tried for every
-  kind of field and ten ways of leaving it. So is the rest of the editor, by mouse, by keyboard alone,
-  and by touch at 800 by 370 and 390 by 800.
+  kind of field and ten ways of leaving it. So is the rest of the editor, by mouse, by keyboard
+  alone, and by touch at 800 by 370 and 390 by 800.
 
-The proofs here and under Trials are about what each change does to the list of bays. It's only
-tested that the page asks for the right change to the right bay, and that the list is stored and read
-back as it was.
+The proofs below and under Trials are about what each change does to the list of bays. It's only
+tested that the page asks for the right change to the right bay, and that the list is stored and
+read back as it was.
 
 **No bay outside those limits is driven,** and nor is one whose van starts outside the hall, against
 its walls, or with a piece touching it or under it. The van's nose may be in the doorway, short of the
@@ -284,8 +286,8 @@ that the bay will be a draft only if it will.
 
 In site/src, rules/ is the whole simulation and has no vars or views. paint/ draws the canvas, and
 views/ is the rest of the page. game.stet, my_bays.stet, input.stet and sound.stet hold the state. The
-scripts in test/ drive Chromium themselves, since a page test can't change the keyboard's layout, hear
-sound or run in real time.
+scripts in test/ drive Chromium themselves, since a page test can't change the keyboard's layout, tell
+that a key was cancelled, hear sound or run in real time.
 
 A player's bay is a `Plan` (rules/plan.stet), which the editor changes as a `Sketch`, and which is
 saved on the `Shelf` or sent by rules/link.stet once it's a `Design`. saved/ has a copy of the geometry
