@@ -296,7 +296,7 @@ dialog.inspection { display: flex; flex-direction: column; gap: 0; width: min(46
   .menu { grid-template-columns: minmax(0, 1fr); padding-inline: 0.75rem }
   .menu .start { grid-area: auto; padding-block: 0.35rem }
   .menu:has(.mine) hgroup p { display: none }
-  .mine-bar { gap: 0.3rem }
+  .mine-bar { flex-wrap: wrap; gap: 0.3rem }
   .mine-bar h2 { display: grid; margin-right: auto; font-size: 1rem; line-height: 1.1 }
   .mine-bar button { padding-inline: 0.5rem; font-size: 0.875rem }
   .editor h1 { display: none }

@@ -137,9 +137,11 @@ test "at every size, the menu has a hall, however many bays are saved" {
   set_time_limit(5m)
   count = each(0, 1, 12)
   tab = open_on_phone(1280, 800)
-  tab.store(:local, "bays", saved_text(twelve_bays()[..count]))
+  saved = saved_text(twelve_bays()[..count])
+  tab.store(:local, "bays", saved.replace(`"design"`, `"best":{"missed":0,"ticks":678},"design"`))
 
-  // A bay of the player's own has more buttons.
+  // A bay of the player's own has more buttons, and most of all once it can be shared.
   if count == 12 { choose(tab, "Bay 12") }
+  expect tab.is_visible("Share") == (count == 12)
   at_every_size(tab, _ => flaws_of_the_menu(tab))
 }
