@@ -2,9 +2,10 @@
 import test_tabs { BoundingBox, BrowserTab, TestColor, css, open_blank_tab, open_tab, role, wait }
 import ./rules/bays { Bay }
 import ./rules/demo
-import ./rules/plan { Design, Plan, empty_plan }
+import ./rules/plan { Design, Plan, empty_plan, plan_of }
 import ./rules/run { Run }
-import ./rules/shelf { Shelf, write_shelf }
+import ./rules/score { Score }
+import ./rules/shelf { Shelf, read_shelf, write_shelf }
 import ./rules/van { Controls, Van }
 import ./rules/vector { Vector, xy }
 
@@ -33,25 +34,46 @@ pub fn is_inside(box: BoundingBox, outer: BoundingBox) -> Bool {
     and box.y + box.height <= outer.y + outer.height + 0.5
 }
 
-// Each bay's id is its place in the list.
-pub fn saved_text(bays: [(Text, Design)]) -> Text {
+// Each bay's id is its place in the list, and `records` go to the first bays.
+pub fn saved_text(bays: [(Text, Design)], records: [Score] = []) -> Text {
   var shelf = Shelf()
   for index, (name, design) in bays {
     shelf.save("{index}", name, design, false) catch e { panic("{e}") }
+    if records.get(index) is some(record) { expect shelf.enter("{index}", design, record) }
   }
 
   write_shelf(shelf)
 }
 
-pub fn open_with(bays: [(Text, Design)]) -> BrowserTab {
+pub fn open_with(bays: [(Text, Design)], records: [Score] = []) -> BrowserTab {
   tab = open_game()
-  tab.store(:local, "bays", saved_text(bays))
+  tab.store(:local, "bays", saved_text(bays, records))
+  tab
+}
+
+// The score of Learner Lane's demo, and how the menu lists a bay that has it as its record.
+pub const spotless = Score { missed: 0, ticks: 678 }
+pub const washed = "3 stars: Par 7 s · Spotless in 6.78 s"
+
+// A copy of Learner Lane, with a spotless record.
+pub fn open_mine() -> BrowserTab {
+  tab = open_with([("Mine", plan_of(:learner))], [spotless])
+  choose(tab, "Mine")
   tab
 }
 
 // Each has its door in another place, and none has any pieces.
 pub fn twelve_bays() -> List<(Text, Design)> {
   List.filled_by(12, index => ("Bay {index + 1}", Plan { ..empty_plan, door: 8 + index }))
+}
+
+pub fn saved(tab: BrowserTab) -> List<Text?> {
+  [tab.stored(:local, "bays"), tab.stored(:local, "records")]
+}
+
+pub fn saved_plans(tab: BrowserTab) -> List<Plan> {
+  saved = read_shelf(tab.stored(:local, "bays") else "") else panic("any text is a shelf")
+  saved.bays.map((_, bay) => bay.design)
 }
 
 pub fn choose(tab: BrowserTab, name: Str) { tab.click(css(".bay strong", text: name)) }
@@ -65,6 +87,29 @@ pub fn listed(tab: BrowserTab) -> List<Text> {
     stars = tab.texts(css(".mine .bay:nth-child({index + 1}) .stars b")).join("").char_count()
     "{names[index]}, {stars.with_noun("star", "stars")}: {lines[index]}"
   })
+}
+
+pub fn fill(tab: BrowserTab, fields: [(Str, Str)]) {
+  for (label, text) in fields {
+    tab.type(label, text)
+    tab.press("enter")
+  }
+}
+
+pub fn problem(tab: BrowserTab) -> Text { tab.texts(css(".problem")).join("") }
+
+// Presses Tab until the target has the focus.
+pub fn tab_to(tab: BrowserTab, target: Str) {
+  for _ in 0..30 {
+    if tab.is_focused(target) { return }
+    tab.press("tab")
+  }
+
+  expect tab.is_focused(target)
+}
+
+pub fn press_each(tab: BrowserTab, keys: Str) {
+  for key in keys.words() { tab.press(key) }
 }
 
 pub fn start_driving() -> BrowserTab {

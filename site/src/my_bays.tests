@@ -1,7 +1,9 @@
 import test_tabs { BoundingBox, css, role, wait }
 import ./driver { choose, chosen, drive_spotless, hold_keys, is_inside, listed, open_game }
-import ./driver { open_on_phone, open_with, panels_on_canvas, saved_text, twelve_bays }
-import ./rules/plan { empty_plan, plan_of }
+import ./driver { open_on_phone, open_with, panels_on_canvas, saved_text, spotless, twelve_bays }
+import ./driver { washed }
+import ./rules/plan { Piece, Plan, empty_plan, place, plan_of }
+import ./rules/score { Score }
 import ./rules/van { Van }
 import ./rules/vector { xy }
 
@@ -44,20 +46,13 @@ test "the menu shows a bay of mine with the van at its start, and no demo" {
 
 test "a damaged bay is left out, and the other bays and today's records stay" {
   tab = open_game()
-  lines = saved_text([("One", empty_plan), ("Two", empty_plan), ("Three", empty_plan)]).lines()
-  with_records = List.filled_by(3, index => {
-    lines[index].replace(
-      `"design"`,
-      `"best":{"missed":15,"ticks":` + "{617 + index}" + `},"design"`,
-    )
-  })
+  lines = saved_text(
+    [("One", empty_plan), ("Two", empty_plan), ("Three", empty_plan)],
+    [617, 618, 619].map(ticks => Score { missed: 15, ticks }),
+  ).lines()
 
   tab.store(:local, "records", `{"scores":{"learner":{"missed":3,"ticks":634}}}`)
-  tab.store(
-    :local,
-    "bays",
-    "{with_records[0]}\n{with_records[1].first_bytes(50)}\n{with_records[2]}",
-  )
+  tab.store(:local, "bays", "{lines[0]}\n{lines[1].first_bytes(50)}\n{lines[2]}")
   tab.reload()
   expect tab.texts(css(".bays small")).first() == "3 missed in 6.34 s"
   expect listed(tab)
@@ -127,4 +122,19 @@ test "with 12 bays on a phone, each can be chosen, and the hall can still be see
     and is_inside(hall, screen)
     and is_inside(tab.bounding_box("Drive"), screen)
   expect not tab.overflows_horizontally(css("html"))
+}
+
+test "a saved bay whose spout casts a shadow keeps its record, and the strip shows that shadow" {
+  pieces: List<Piece> = [
+    :nozzle(place(20, 5), :soap, 90, 56, 160),
+    :nozzle(place(20, 8), :water, 0, 56, 160),
+  ]
+
+  tab = open_with([("Mine", Plan { ..empty_plan, start: place(20, 12), pieces })], [spotless])
+  expect listed(tab) == ["Mine, {washed}"]
+  choose(tab, "Mine")
+  tab.click("Drive")
+  hold_keys(tab, ["space", "up"], 1.2s)
+  expect tab.texts(css(".strip .stage-soaped"))
+    == ["Left wing: needs scrub", "Left cab door: needs scrub"]
 }

@@ -2,7 +2,7 @@
 import random
 import test_tabs { BoundingBox, BrowserTab, css, wait }
 import ./driver { choose, chosen, hold_keys, is_inside, open_game, open_on_phone, saved_text }
-import ./driver { twelve_bays }
+import ./driver { spotless, twelve_bays }
 import ./rules/plan { empty_plan }
 
 with test_tabs
@@ -137,8 +137,7 @@ test "at every size, the menu has a hall, however many bays are saved" {
   set_time_limit(5m)
   count = each(0, 1, 12)
   tab = open_on_phone(1280, 800)
-  saved = saved_text(twelve_bays()[..count])
-  tab.store(:local, "bays", saved.replace(`"design"`, `"best":{"missed":0,"ticks":678},"design"`))
+  tab.store(:local, "bays", saved_text(twelve_bays()[..count], List.filled(count, spotless)))
 
   // A bay of the player's own has more buttons, and most of all once it can be shared.
   if count == 12 { choose(tab, "Bay 12") }

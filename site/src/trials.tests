@@ -1,11 +1,11 @@
 // Trying a bay from the editor, through the whole page.
 import test_tabs { BoundingBox, BrowserTab, css, role, wait }
-import ./driver { choose, chosen, clock, drive_spotless, hold_keys, listed, open_game, open_with }
-import ./driver { is_inside, open_on_phone, saved_text, twelve_bays }
+import ./driver { choose, chosen, clock, drive_spotless, fill, hold_keys, is_inside, listed }
+import ./driver { open_game, open_mine, open_on_phone, open_with, press_each, problem, saved }
+import ./driver { saved_plans, saved_text, spotless, tab_to, twelve_bays, washed }
 import ./rules/link { good_link, link_to, odd_name }
 import ./rules/plan { empty_plan, place, plan_of, with_piece }
 import ./rules/shelf { MyBay }
-import ./views/editor { fill, open_mine, press_each, problem, saved_plans, tab_to, washed }
 
 with test_tabs
 
@@ -15,10 +15,6 @@ fn report(tab: BrowserTab) -> Text {
 }
 
 fn best_trial(tab: BrowserTab) -> Text { tab.texts(css(".best-trial")).join("") }
-
-fn saved(tab: BrowserTab) -> List<Text?> {
-  [tab.stored(:local, "bays"), tab.stored(:local, "records")]
-}
 
 fn drive_straight_out(tab: BrowserTab) { hold_keys(tab, ["up"], 6.5s) }
 

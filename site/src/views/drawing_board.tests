@@ -1,7 +1,7 @@
 import test_tabs { BoundingBox, BrowserTab, css, wait }
-import ../driver { choose, is_inside, listed, open_game, open_on_phone, saved_text }
+import ../driver { choose, is_inside, listed, open_game, open_mine, open_on_phone, saved_plans }
+import ../driver { saved_text }
 import ../rules/plan { Piece, Plan, empty_plan, place }
-import ./editor { open_mine, saved_plans }
 
 with test_tabs
 

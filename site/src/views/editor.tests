@@ -1,36 +1,11 @@
 import test_tabs { BrowserTab, css, role, wait }
-import ../driver { choose, chosen, hold_keys, listed, open_game, open_with, saved_text, tint_at }
-import ../driver { twelve_bays }
+import ../driver { choose, chosen, fill, hold_keys, listed, open_game, open_mine, open_with }
+import ../driver { press_each, problem, saved_plans, saved_text, tab_to, tint_at, twelve_bays }
+import ../driver { washed }
 import ../rules/plan { Piece, empty_plan, place, plan_of, with_piece }
-import ../rules/shelf { read_shelf }
 import ../rules/vector { xy }
 
 with test_tabs
-
-pub fn saved_plans(tab: BrowserTab) -> List<Plan> {
-  saved = read_shelf(tab.stored(:local, "bays") else "") else panic("any text is a shelf")
-  saved.bays.map((_, bay) => bay.design)
-}
-
-pub fn fill(tab: BrowserTab, fields: [(Str, Str)]) {
-  for (label, text) in fields {
-    tab.type(label, text)
-    tab.press("enter")
-  }
-}
-
-pub fn problem(tab: BrowserTab) -> Text { tab.texts(css(".problem")).join("") }
-
-// A copy of Learner Lane, with a spotless record.
-pub fn open_mine() -> BrowserTab {
-  tab = open_game()
-  line = saved_text([("Mine", plan_of(:learner))])
-  tab.store(:local, "bays", line.replace(`"design"`, `"best":{"missed":0,"ticks":678},"design"`))
-  choose(tab, "Mine")
-  tab
-}
-
-pub const washed = "3 stars: Par 7 s · Spotless in 6.78 s"
 
 test "a new bay is an empty hall or a copy of the chosen one, and is a draft" {
   tab = open_mine()
@@ -277,20 +252,6 @@ test "a key that's held neither adds a second piece nor deletes a bay" {
   expect saved_plans(tab) == [plan_of(:learner)]
 }
 
-// Presses Tab until the target has the focus.
-pub fn tab_to(tab: BrowserTab, target: Str) {
-  for _ in 0..30 {
-    if tab.is_focused(target) { return }
-    tab.press("tab")
-  }
-
-  expect tab.is_focused(target)
-}
-
-pub fn press_each(tab: BrowserTab, keys: Str) {
-  for key in keys.words() { tab.press(key) }
-}
-
 test "the keyboard alone builds a bay and drives it, and typing is only typing" {
   set_time_limit(3m)
   tab = open_game()
@@ -338,21 +299,4 @@ test "nothing that someone does at random in the editor breaks the page" {
   tab.click("Edit")
   tab.click("Add wall")
   tab.run_random_steps(40)
-}
-
-test "a saved bay whose spout casts a shadow keeps its record, and the strip shows that shadow" {
-  pieces: List<Piece> = [
-    :nozzle(place(20, 5), :soap, 90, 56, 160),
-    :nozzle(place(20, 8), :water, 0, 56, 160),
-  ]
-
-  line = saved_text([("Mine", Plan { ..empty_plan, start: place(20, 12), pieces })])
-  tab = open_game()
-  tab.store(:local, "bays", line.replace(`"design"`, `"best":{"missed":0,"ticks":678},"design"`))
-  expect listed(tab) == ["Mine, {washed}"]
-  choose(tab, "Mine")
-  tab.click("Drive")
-  hold_keys(tab, ["space", "up"], 1.2s)
-  expect tab.texts(css(".strip .stage-soaped"))
-    == ["Left wing: needs scrub", "Left cab door: needs scrub"]
 }

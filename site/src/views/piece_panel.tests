@@ -1,7 +1,6 @@
 import test_tabs { BrowserTab, css, wait }
-import ../driver { choose, open_game, open_with }
+import ../driver { choose, open_game, open_with, press_each, saved_plans }
 import ../rules/plan { Piece, empty_plan, place, plan_of }
-import ./editor { press_each, saved_plans }
 
 with test_tabs
 

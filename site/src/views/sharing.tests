@@ -1,9 +1,8 @@
 import test_tabs { BrowserTab, css, open_tab, wait }
-import ../driver { choose, chosen, drive_spotless, hold_keys, listed, open_game, open_with }
-import ../driver { saved_text, twelve_bays }
+import ../driver { chosen, drive_spotless, hold_keys, listed, open_game, open_mine, open_with }
+import ../driver { saved, saved_plans, twelve_bays, washed }
 import ../rules/link { good_link, links_outside_the_limits, odd_name }
 import ../rules/plan { empty_plan, plan_of }
-import ./editor { open_mine, saved_plans }
 
 with test_tabs
 
@@ -42,11 +41,10 @@ test "a friend gets just the bay that was shared, and no run changes its par" {
   drive_spotless(tab, :learner)
   expect tab.texts(css(".verdict h2, .verdict strong")) == ["Spotless!", "6.78 s"]
 
-  washed = ["{odd_name}, 3 stars: Par 7 s · Spotless in 6.78 s"]
   tab.reload()
-  expect listed(tab) == washed
+  expect listed(tab) == ["{odd_name}, {washed}"]
   tab.visit("/#{link}")
-  expect listed(tab) == washed and chosen(tab) == [odd_name]
+  expect listed(tab) == ["{odd_name}, {washed}"] and chosen(tab) == [odd_name]
 }
 
 test "a spotless run that's slower than the sender's par earns two stars" {
@@ -73,10 +71,6 @@ test "a bay from a link is a draft once it's changed, and a reload doesn't bring
   expect not tab.is_visible("Share")
   tab.reload()
   expect listed(tab) == ["{odd_name}, 0 stars: Draft"]
-}
-
-fn saved(tab: BrowserTab) -> List<Text?> {
-  [tab.stored(:local, "bays"), tab.stored(:local, "records")]
 }
 
 test "a bad link gets a message and changes nothing" {

@@ -1,7 +1,6 @@
 import test_tabs { BrowserTab, css, wait }
-import ../driver { hold_keys, open_on_phone }
+import ../driver { fill, hold_keys, open_on_phone }
 import ../rules/vector { Vector, xy }
-import ./editor { fill }
 
 with test_tabs
 
