@@ -26,12 +26,27 @@ pub fn open_on_phone(width: Int, height: Int) -> BrowserTab {
   tab
 }
 
+pub fn whole_screen(width: Int, height: Int) -> BoundingBox {
+  BoundingBox { x: 0, y: 0, width: F64(width), height: F64(height) }
+}
+
 // Layout is rounded to fractions of a pixel.
 pub fn is_inside(box: BoundingBox, outer: BoundingBox) -> Bool {
   outer.x - 0.5 <= box.x
     and box.x + box.width <= outer.x + outer.width + 0.5
     and outer.y - 0.5 <= box.y
     and box.y + box.height <= outer.y + outer.height + 0.5
+}
+
+// Whatever is off the screen, or lies over another of them.
+pub fn misplaced(boxes: [BoundingBox], screen: BoundingBox) -> List<Text> {
+  var found = List<Text>()
+  for index, box in boxes {
+    if not is_inside(box, screen) { found.push("{box} is off the screen") }
+    if boxes[..index].any(other => other.overlaps(box)) { found.push("{box} is over another") }
+  }
+
+  found
 }
 
 // Each bay's id is its place in the list, and `records` go to the first bays.
@@ -110,6 +125,59 @@ pub fn tab_to(tab: BrowserTab, target: Str) {
 
 pub fn press_each(tab: BrowserTab, keys: Str) {
   for key in keys.words() { tab.press(key) }
+}
+
+// For half a second after a press, Stet drops another in the same place as the second half of a
+// double tap, even if another button has come up there. views/tap_shield.stet does the same.
+pub fn wait_out_double_tap() { wait(600ms) }
+
+pub type Pointer = mouse | finger
+
+// Presses on the first point of a path, moves through the rest and lets go, so one point is a click
+// or a tap. The points are in the target's pixels, or in its own units if it's an <svg>.
+pub fn press_along(
+  tab: BrowserTab,
+  pointer: Pointer,
+  target: Str,
+  path: [Vector],
+  held_for: Duration = 0s,
+) {
+  for index, Vector { x, y } in path {
+    match pointer {
+      :mouse => {
+        tab.point_at(target, x, y)
+        if index == 0 { tab.pointer_down() }
+      }
+      :finger => if index == 0 {
+        tab.finger_down(target, x, y)
+      } else {
+        tab.finger_move(target, x, y)
+      }
+    }
+  }
+
+  if held_for > 0s { wait(held_for) }
+  if pointer == :mouse { tab.pointer_up() } else { tab.finger_up() }
+}
+
+// The editor's picture of the hall. Points in it are in meters.
+pub fn editor_floor() -> Text { css(".board svg") }
+
+pub fn press_floor(tab: BrowserTab, pointer: Pointer, path: [Vector]) {
+  press_along(tab, pointer, editor_floor(), path)
+}
+
+// The press lands on whatever is at that point of the screen.
+pub fn press_screen(tab: BrowserTab, pointer: Pointer, point: Vector, held_for: Duration = 0s) {
+  front = css(if tab.count(css("dialog")) > 0 { "dialog" } else { "html" })
+  box = tab.bounding_box(front)
+  press_along(tab, pointer, front, [point - xy(box.x, box.y)], held_for)
+}
+
+// The point of the screen that's so far across the target, halfway down.
+pub fn point_in(tab: BrowserTab, target: Str, share: F64 = 0.5) -> Vector {
+  box = tab.bounding_box(target)
+  xy(box.x + box.width * share, box.y + box.height / 2.0)
 }
 
 pub fn start_driving() -> BrowserTab {

@@ -1,6 +1,6 @@
-import test_tabs { BrowserTab, css, open_blank_tab, wait }
+import test_tabs { BrowserTab, css, wait }
 import unicode
-import ./driver { clock, drive, hold_keys, open_game, panels_on_canvas, replay }
+import ./driver { clock, drive, hold_keys, open_game, open_on_phone, panels_on_canvas, replay }
 import ./driver { start_driving, start_driving_in }
 
 with test_tabs
@@ -66,11 +66,7 @@ fn hold_buttons(tab: BrowserTab, names: [Str], time: Duration) {
 }
 
 test "the touch buttons drive it the same way" {
-  tab = open_blank_tab()
-  tab.add_touch_screen()
-  tab.visit("/")
-  tab.set_frame_rate(10)
-  wait(300ms)
+  tab = open_on_phone(1280, 800)
   tab.tap(css("strong", text: "Back to Front"))
   tab.tap("Drive")
   hold_buttons(tab, ["Throttle"], 900ms)

@@ -1,7 +1,7 @@
-import test_tabs { BoundingBox, css, role, wait }
+import test_tabs { css, role, wait }
 import ./driver { choose, chosen, drive_spotless, hold_keys, is_inside, listed, open_game }
 import ./driver { open_on_phone, open_with, panels_on_canvas, saved_text, spotless, twelve_bays }
-import ./driver { washed }
+import ./driver { wait_out_double_tap, washed, whole_screen }
 import ./rules/plan { Piece, Plan, empty_plan, place, plan_of }
 import ./rules/score { Score }
 import ./rules/van { Van }
@@ -106,12 +106,12 @@ test "two tabs that finish together in my bays keep each other's records" {
 test "with 12 bays on a phone, each can be chosen, and the hall can still be seen" {
   set_time_limit(2m)
   (width, height) = each((390, 800), (800, 370), (360, 640))
-  screen = BoundingBox { x: 0, y: 0, width: F64(width), height: F64(height) }
+  screen = whole_screen(width, height)
   tab = open_on_phone(width, height)
   tab.store(:local, "bays", saved_text(twelve_bays()))
   for (name, _) in twelve_bays() {
-    // The list scrolls, and Stet drops a second tap in one place as half of a double tap.
-    wait(600ms)
+    // The list scrolls, so the next bay may be in the same place.
+    wait_out_double_tap()
     tab.tap(css(".bay strong", text: name))
     expect chosen(tab) == [name]
     expect is_inside(tab.bounding_box(css(".bay[aria-pressed=true]")), screen)

@@ -1,8 +1,8 @@
 // How a run and the menu fit on screens of every size.
 import random
 import test_tabs { BoundingBox, BrowserTab, css, wait }
-import ./driver { choose, chosen, hold_keys, is_inside, open_game, open_on_phone, saved_text }
-import ./driver { spotless, twelve_bays }
+import ./driver { choose, chosen, hold_keys, is_inside, misplaced, open_game, open_on_phone }
+import ./driver { saved_text, spotless, twelve_bays, wait_out_double_tap, whole_screen }
 import ./rules/plan { empty_plan }
 
 with test_tabs
@@ -12,18 +12,18 @@ fn hall_height(tab: BrowserTab) -> F64 { tab.bounding_box(css("canvas")).height 
 test "on a small phone, a trial has a hall, and a thumb can pause it and drive it out" {
   set_time_limit(3m)
   (width, height) = each((568, 320), (639, 360), (480, 300), (320, 480))
-  screen = BoundingBox { x: 0, y: 0, width: F64(width), height: F64(height) }
+  screen = whole_screen(width, height)
   tab = open_on_phone(width, height)
   tab.tap("Copy")
-  wait(600ms)
+  wait_out_double_tap()
   tab.tap("Try")
   expect hall_height(tab) >= 150.0
   boxes = tab.bounding_boxes(css(".strip li, button"))
   expect boxes.size == 15 + 5 + 3 and boxes.all(box => is_inside(box, screen))
 
-  wait(600ms)
+  wait_out_double_tap()
   tab.tap("Pause")
-  wait(600ms)
+  wait_out_double_tap()
   tab.tap("Keep driving")
   tab.finger_down("Throttle", 20, 20)
   wait(6.5s)
@@ -58,20 +58,9 @@ fn sizes() -> List<(Int, Int)> {
 fn at_every_size(tab: BrowserTab, flaws: fn(BoundingBox) -> List<Text>) {
   for (width, height) in sizes() {
     tab.resize(width, height)
-    found = flaws(BoundingBox { x: 0, y: 0, width: F64(width), height: F64(height) })
+    found = flaws(whole_screen(width, height))
     expect (width, height, found) == (width, height, [])
   }
-}
-
-// Whatever is off the screen, or lies over another of them.
-fn misplaced(boxes: [BoundingBox], screen: BoundingBox) -> List<Text> {
-  var found = List<Text>()
-  for index, box in boxes {
-    if not is_inside(box, screen) { found.push("{box} is off the screen") }
-    if boxes[..index].any(other => other.overlaps(box)) { found.push("{box} is over another") }
-  }
-
-  found
 }
 
 fn flaws_of_a_run(tab: BrowserTab, screen: BoundingBox) -> List<Text> {

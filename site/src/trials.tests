@@ -1,8 +1,9 @@
 // Trying a bay from the editor, through the whole page.
-import test_tabs { BoundingBox, BrowserTab, css, role, wait }
-import ./driver { choose, chosen, clock, drive_spotless, fill, hold_keys, is_inside, listed }
-import ./driver { open_game, open_mine, open_on_phone, open_with, press_each, problem, saved }
-import ./driver { saved_plans, saved_text, spotless, tab_to, twelve_bays, washed }
+import test_tabs { BoundingBox, BrowserTab, css, wait }
+import ./driver { choose, chosen, clock, drive_spotless, editor_floor, fill, hold_keys, is_inside }
+import ./driver { listed, misplaced, open_game, open_mine, open_on_phone, open_with, press_each }
+import ./driver { problem, saved, saved_plans, saved_text, spotless, tab_to, twelve_bays }
+import ./driver { wait_out_double_tap, washed, whole_screen }
 import ./rules/link { good_link, link_to, odd_name }
 import ./rules/plan { empty_plan, place, plan_of, with_piece }
 import ./rules/shelf { MyBay }
@@ -334,25 +335,22 @@ test "a trial goes on whatever another tab does to its bay, and Save keeps that 
 
 // The hall is whole and of a useful size, and nothing lies over another thing.
 fn expect_editor_in_view(tab: BrowserTab, screen: BoundingBox) {
-  hall = tab.bounding_box(css(".board svg"))
+  hall = tab.bounding_box(editor_floor())
   boxes = [hall]
     + ["Name", "Cancel", "Try", "Save"].map(label => tab.bounding_box(label))
     + tab.bounding_boxes(css(".best-trial, .problem"))
-  for index, box in boxes {
-    expect is_inside(box, screen) and not boxes[..index].any(other => other.overlaps(box))
-  }
-
+  expect misplaced(boxes, screen) == []
   expect hall.width > 370.0 and hall.height > 170.0 and tab.bounding_box("Name").width > 130.0
 }
 
 test "touch alone tries a bay and saves it, on a phone held either way" {
   set_time_limit(3m)
   (width, height) = each((800, 370), (390, 800))
-  screen = BoundingBox { x: 0, y: 0, width: F64(width), height: F64(height) }
+  screen = whole_screen(width, height)
   tab = open_on_phone(width, height)
   tab.tap("Copy")
-  hall = tab.bounding_box(css(".board svg"))
-  wait(600ms)
+  hall = tab.bounding_box(editor_floor())
+  wait_out_double_tap()
   tab.tap("Try")
   tab.finger_down("Throttle", 20, 20)
   wait(6s)
@@ -364,14 +362,14 @@ test "touch alone tries a bay and saves it, on a phone held either way" {
   expect_editor_in_view(tab, screen)
 
   // A drag hides the best trial, and the hall mustn't move under the finger when it does.
-  expect tab.bounding_box(css(".board svg")) == hall
+  expect tab.bounding_box(editor_floor()) == hall
 
   tab.tap("Save")
   expect problem(tab) == "Can’t save. Give it a name of 1 to 24 characters."
   expect best_trial(tab) == "Best trial: 3 missed in 6.34 s"
   expect_editor_in_view(tab, screen)
   tab.type("Name", "Mine")
-  wait(600ms)
+  wait_out_double_tap()
   tab.tap("Save")
   expect listed(tab) == ["Mine, 1 star: Draft · 3 missed in 6.34 s"]
 }
@@ -380,7 +378,7 @@ test "on a narrow phone, a trial's heading leaves room for the buttons as the nu
   set_time_limit(2m)
   tab = open_on_phone(360, 640)
   tab.tap("Copy")
-  wait(600ms)
+  wait_out_double_tap()
   tab.tap("Try")
   hold_keys(tab, ["up"], 100ms)
   wait(5s)

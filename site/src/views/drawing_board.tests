@@ -1,37 +1,21 @@
-import test_tabs { BoundingBox, BrowserTab, css, wait }
-import ../driver { choose, is_inside, listed, open_game, open_mine, open_on_phone, saved_plans }
-import ../driver { saved_text }
+import test_tabs { css, wait }
+import ../driver { choose, editor_floor, is_inside, listed, open_game, open_mine, open_on_phone }
+import ../driver { press_floor, saved_plans, saved_text, wait_out_double_tap, whole_screen }
 import ../rules/plan { Piece, Plan, empty_plan, place }
 
 with test_tabs
-
-// Points in it are in meters.
-const hall = ".board svg"
-
-fn drag_mouse(tab: BrowserTab, from: Vector, to: Vector) {
-  tab.point_at(css(hall), from.x, from.y)
-  tab.pointer_down()
-  tab.point_at(css(hall), to.x, to.y)
-  tab.pointer_up()
-}
-
-fn drag_finger(tab: BrowserTab, from: Vector, to: Vector) {
-  tab.finger_down(css(hall), from.x, from.y)
-  tab.finger_move(css(hall), to.x, to.y)
-  tab.finger_up()
-}
 
 test "a mouse moves the van, the door and a piece, and Delete removes it" {
   tab = open_game()
   tab.click("New")
   tab.click("Add brush")
   tab.click("Add pillar")
-  drag_mouse(tab, xy(5, 12), xy(9, 5))
-  drag_mouse(tab, xy(52, 12), xy(40, 17.5))
-  drag_mouse(tab, xy(26, 4), xy(31, 9))
+  press_floor(tab, :mouse, [xy(5, 12), xy(9, 5)])
+  press_floor(tab, :mouse, [xy(52, 12), xy(40, 17.5)])
+  press_floor(tab, :mouse, [xy(26, 4), xy(31, 9)])
   tab.press("delete")
-  drag_mouse(tab, xy(27, 12), xy(41, 20.5))
-  drag_mouse(tab, xy(20, 20), xy(25, 20))
+  press_floor(tab, :mouse, [xy(27, 12), xy(41, 20.5)])
+  press_floor(tab, :mouse, [xy(20, 20), xy(25, 20)])
   tab.type("Name", "Dragged")
   tab.click("Save")
   expect saved_plans(tab)
@@ -42,23 +26,23 @@ test "a wobbly tap selects a piece, and doesn't move it" {
   tab = open_mine()
   tab.resize(390, 800)
   tab.click("Edit")
-  drag_finger(tab, xy(27, 9), xy(27.4, 9))
+  press_floor(tab, :finger, [xy(27, 9), xy(27.4, 9)])
   expect (tab.value("X"), tab.value("Y")) == ("27", "9")
 }
 
 test "touch alone builds a bay and drives it, on a phone held either way" {
   set_time_limit(3m)
   (width, height) = each((800, 370), (390, 800))
-  screen = BoundingBox { x: 0, y: 0, width: F64(width), height: F64(height) }
+  screen = whole_screen(width, height)
   tab = open_on_phone(width, height)
   tab.tap("New")
   for (kind, to) in [("nozzle", xy(14, 4)), ("brush", xy(40, 20)), ("pillar", xy(44, 3))] {
-    wait(600ms)
+    wait_out_double_tap()
     tab.tap("Add {kind}")
-    drag_finger(tab, xy(26, 12), to)
+    press_floor(tab, :finger, [xy(26, 12), to])
 
     // Every control shows, and none lies over the hall.
-    board = tab.bounding_box(css(hall))
+    board = tab.bounding_box(editor_floor())
     for control in tab.bounding_boxes(css("button, input, select")) {
       expect is_inside(control, screen) and not control.overlaps(board)
     }
@@ -67,11 +51,11 @@ test "touch alone builds a bay and drives it, on a phone held either way" {
   }
 
   tab.tap("Add wall")
-  drag_finger(tab, xy(26, 12), xy(22, 20))
-  drag_finger(tab, xy(25, 20), xy(28, 17))
-  drag_finger(tab, xy(14, 4), xy(14, 4))
+  press_floor(tab, :finger, [xy(26, 12), xy(22, 20)])
+  press_floor(tab, :finger, [xy(25, 20), xy(28, 17)])
+  press_floor(tab, :finger, [xy(14, 4), xy(14, 4)])
   tab.tap("Water")
-  drag_finger(tab, xy(14, 8), xy(24, 4))
+  press_floor(tab, :finger, [xy(14, 8), xy(24, 4)])
   tab.tap("Name")
   tab.type("Name", "Warm spray")
   tab.tap("Save")
@@ -97,9 +81,9 @@ test "a finger can select a piece in each corner of the grid" {
   tab.store(:local, "bays", saved_text([("Corners", plan)]))
   choose(tab, "Corners")
   tab.tap("Edit")
-  wait(600ms)
+  wait_out_double_tap()
   for corner in corners {
-    drag_finger(tab, corner.point(), corner.point())
+    press_floor(tab, :finger, [corner.point(), corner.point()])
     expect (tab.value("X"), tab.value("Y")) == ("{corner.x / 2}", "{corner.y / 2}")
   }
 }

@@ -1,6 +1,6 @@
 import test_tabs { BrowserTab, css, in_row, role, wait }
-import ../driver { botched_wash, clock, drive, drive_spotless, hold_keys }
-import ../driver { start_driving, start_driving_in }
+import ../driver { botched_wash, clock, drive, drive_spotless, hold_keys, start_driving }
+import ../driver { start_driving_in }
 
 with test_tabs
 

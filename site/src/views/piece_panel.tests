@@ -1,32 +1,21 @@
-import test_tabs { BrowserTab, css, wait }
-import ../driver { choose, open_game, open_with, press_each, saved_plans }
+import test_tabs { BrowserTab }
+import ../driver { Pointer, choose, open_game, open_with, press_each, press_floor, saved_plans }
 import ../rules/plan { Piece, empty_plan, place, plan_of }
+import ../rules/vector { xy }
 
 with test_tabs
-
-// The point is in meters.
-fn press_floor(tab: BrowserTab, x: F64, y: F64, by_touch: Bool) {
-  if by_touch {
-    tab.finger_down(css(".board svg"), x, y)
-    tab.finger_up()
-  } else {
-    tab.point_at(css(".board svg"), x, y)
-    tab.pointer_down()
-    tab.pointer_up()
-  }
-}
 
 fn copy_with_lower_brush_selected() -> BrowserTab {
   tab = open_game()
   tab.click("Copy")
   tab.type("Name", "Mine")
-  press_floor(tab, 27, 15, false)
+  press_floor(tab, :mouse, [xy(27, 15)])
   tab
 }
 
 test "a typed number is kept for its own brush when the other brush is pressed next" {
   set_time_limit(3m)
-  by_touch = each(false, true)
+  pointer = each(Pointer.all)
   (label, text, at, radius) = each(
     ("Y", "25", place(27, 24), 40),
     ("X", "60", place(52, 15), 40),
@@ -36,7 +25,7 @@ test "a typed number is kept for its own brush when the other brush is pressed n
 
   tab = copy_with_lower_brush_selected()
   tab.type(label, text)
-  press_floor(tab, 27, 9, by_touch)
+  press_floor(tab, pointer, [xy(27, 9)])
   expect ["X", "Y", "Radius"].map(field => tab.value(field)) == ["27", "9", "2"]
   tab.click("Save")
   expect saved_plans(tab)[0].pieces[4..]
@@ -105,15 +94,12 @@ type Way = tab | enter | floor | click | tap | swipe | list | add | trial | save
 fn leave_the_field(tab: BrowserTab, way: Way) {
   match way {
     :tab | :enter => tab.press(way.name)
-    :floor => press_floor(tab, 38, 12, false)
-    :click | :tap => press_floor(tab, 44, 12, way == :tap)
+    :floor => press_floor(tab, :mouse, [xy(38, 12)])
+    :click => press_floor(tab, :mouse, [xy(44, 12)])
+    :tap => press_floor(tab, :finger, [xy(44, 12)])
 
     // Unlike a tap, this leaves the focus where it is.
-    :swipe => {
-      tab.finger_down(css(".board svg"), 44, 12)
-      for x in [48.0, 44.0] { tab.finger_move(css(".board svg"), x, 12) }
-      tab.finger_up()
-    }
+    :swipe => press_floor(tab, :finger, [xy(44, 12), xy(48, 12), xy(44, 12)])
     :list => tab.type("Selected", "Pillar 5")
     :add => {
       tab.click("Add brush")
@@ -172,9 +158,7 @@ test "a finger that drags the piece has the last word over a field that still ha
   text = each("25", "")
   tab = copy_with_lower_brush_selected()
   tab.type("Y", text)
-  tab.finger_down(css(".board svg"), 27, if text == "" { 15 } else { 24 })
-  tab.finger_move(css(".board svg"), 27, 19)
-  tab.finger_up()
+  press_floor(tab, :finger, [xy(27, if text == "" { 15 } else { 24 }), xy(27, 19)])
   tab.press("tab")
   expect tab.value("Y") == "19"
   tab.click("Save")

@@ -1,6 +1,6 @@
 import test_tabs { BrowserTab, css, open_tab, wait }
 import ../driver { chosen, drive_spotless, hold_keys, listed, open_game, open_mine, open_with }
-import ../driver { saved, saved_plans, twelve_bays, washed }
+import ../driver { saved, saved_plans, twelve_bays, wait_out_double_tap, washed }
 import ../rules/link { good_link, links_outside_the_limits, odd_name }
 import ../rules/plan { empty_plan, plan_of }
 
@@ -81,7 +81,7 @@ test "a bad link gets a message and changes nothing" {
   good = good_link()
   for link in [good.first_bytes(good.size - 5), "ba", "bay=%FF%"] + links_outside_the_limits() {
     tab.visit("/#{link}")
-    wait(600ms)
+    wait_out_double_tap()
     expect tab.has_text(css("dialog"), "This link doesn’t hold a bay that can be driven.")
     tab.click("OK")
     expect saved(tab) == before and listed(tab) == ["Mine, 0 stars: Draft"]

@@ -1,6 +1,6 @@
 import test_tabs { BrowserTab, TestColor, css, in_row, wait }
-import ../driver { botched_wash, clock, color_on_floor, drive, drive_spotless, hold_keys }
-import ../driver { replay, start_driving, start_driving_in }
+import ../driver { botched_wash, clock, color_on_floor, drive, drive_spotless, hold_keys, replay }
+import ../driver { start_driving, start_driving_in }
 import ../rules/bays { Bay }
 
 with test_tabs

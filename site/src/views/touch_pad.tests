@@ -1,5 +1,6 @@
 import test_tabs { BoundingBox, BrowserTab, css, wait }
-import ../driver { drive_spotless, hold_keys, is_inside, open_on_phone }
+import ../driver { drive_spotless, hold_keys, is_inside, open_on_phone, point_in, press_screen }
+import ../driver { whole_screen }
 
 with test_tabs
 
@@ -41,21 +42,13 @@ fn drive_out(tab: BrowserTab) {
   tab.finger_up()
 }
 
-// A thumb lands on whatever the report has at that place.
-fn tap_on_report(tab: BrowserTab, place: BoundingBox) {
-  report = tab.bounding_box(css("dialog"))
-  (x, y) = (place.x + place.width / 2.0, place.y + place.height / 2.0)
-  tab.finger_down(css("dialog"), x - report.x, y - report.y)
-  tab.finger_up()
-}
-
 test "a late tap for Drift doesn't dismiss the report" {
   set_time_limit(2m)
   tab = open_on_phone(800, 370)
   tab.tap("Drive")
-  drift = tab.bounding_box("Drift")
+  drift = point_in(tab, "Drift")
   drive_out(tab)
-  tap_on_report(tab, drift)
+  press_screen(tab, :finger, drift)
   expect tab.is_visible("You missed 3 spots")
 }
 
@@ -71,12 +64,12 @@ test "no button of the report takes a tap in its first half second, but each doe
   tab.tap("Drive")
   drive_out(tab)
   wait(490ms)
-  tap_on_report(tab, tab.bounding_box(button))
+  press_screen(tab, :finger, point_in(tab, button))
   expect tab.is_visible("You missed 3 spots")
 
   // Any sooner, and Stet would drop it as the second half of a double tap.
   wait(510ms)
-  tap_on_report(tab, tab.bounding_box(button))
+  press_screen(tab, :finger, point_in(tab, button))
   expect tab.count(css("dialog")) == 0 and tab.texts(css("h1")) == [title]
 }
 
@@ -94,7 +87,7 @@ fn expect_three_whole_photos(tab: BrowserTab) {
   (frame, report) = (photo_frame(tab), tab.bounding_box(css("dialog")))
   expect photos.all(photo => is_inside(photo, frame))
   expect (photos + buttons).all(box => is_inside(box, report))
-  expect is_inside(report, BoundingBox { x: 0, y: 0, width: 800, height: 370 })
+  expect is_inside(report, whole_screen(800, 370))
 
   // There's nothing to scroll.
   tab.press("end")
@@ -152,7 +145,7 @@ test "on any screen, each photo can be scrolled into full view, and no button li
     tab.resize(width, height)
     tab.press("home")
     wait(200ms)
-    screen = BoundingBox { x: 0, y: 0, width: F64(width), height: F64(height) }
+    screen = whole_screen(width, height)
     expect_a_clear_view_of_each_photo(tab, screen)
   }
 }
