@@ -1,5 +1,6 @@
 """Opens the built site in Chromium, in real time, for what Stet's page tests can't do."""
-import contextlib, functools, http.server, json, os, shutil, subprocess, sys, tempfile, threading, time
+import base64, contextlib, functools, http.server, json, os, shutil, subprocess, sys, tempfile
+import threading, time, zlib
 
 PATIENCE_SECONDS = 120
 
@@ -57,6 +58,19 @@ class Tab:
     def press(self, code, key):
         self.key("keyDown", code, key)
         self.key("keyUp", code, key)
+
+    def click(self, label):
+        button = f"[...document.querySelectorAll('button')].find(it => it.textContent == '{label}')"
+        wait_until(lambda: self.value(f"!!{button}"), f"{label} shows")
+        self.value(f"{button}.click()")
+
+    def open_link(self, name, pieces):
+        """The bay has Learner Lane's start and door."""
+        design = {"start": {"x": 8, "y": 24}, "door": 24, "pieces": pieces}
+        text = json.dumps({"name": name, "design": design, "par": 7}).encode()
+        sealed = base64.urlsafe_b64encode(zlib.crc32(text).to_bytes(4, "big") + text)
+        self.call("Page.navigate", url=f"{self.address}#bay={sealed.decode().rstrip('=')}")
+        wait_until(lambda: self.text(".bay[aria-pressed=true] strong") == name, "the bay is chosen")
 
     def start_driving(self):
         self.call("Page.navigate", url=self.address)

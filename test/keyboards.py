@@ -1,6 +1,6 @@
 #!/usr/bin/env -S python3 -B
-"""R, P and M on other layouts, and which keys a run cancels. Stet's page tests can press only the
-keys of a US keyboard, and can't tell whether one was cancelled."""
+"""R, P and M on other layouts, and which keys each screen cancels. Stet's page tests can press only
+the keys of a US keyboard, and can't tell whether one was cancelled."""
 import string
 from chromium import open_tab, wait_until
 
@@ -20,27 +20,54 @@ KEYS = (
     + [(f"Digit{digit}", digit) for digit in string.digits]
     + [(name, name) for name in [f"F{number}" for number in range(1, 13)]]
     + [(f"Arrow{way}", f"Arrow{way}") for way in ["Up", "Down", "Left", "Right"]]
-    + [(name, name) for name in "Home End PageUp PageDown Insert Delete Backspace Escape".split()]
+    + [(name, name) for name in "Home End PageUp PageDown Insert Delete Backspace Escape Enter".split()]
     + [("Space", " "), ("Slash", "/"), ("ShiftLeft", "Shift"), ("ContextMenu", "ContextMenu")]
 )
-USED = set("KeyW KeyA KeyS KeyD ArrowUp ArrowDown ArrowLeft ArrowRight Space KeyR KeyP KeyM Escape".split())
+ARROWS = {"ArrowUp", "ArrowDown", "ArrowLeft", "ArrowRight"}
+USED_IN_A_RUN = ARROWS | set("KeyW KeyA KeyS KeyD Space KeyR KeyP KeyM Escape".split())
+USED_IN_THE_EDITOR = ARROWS | {"Delete", "Backspace"}
+
+# Held down, these would press a button again or close a dialog.
+PRESSING = {"Enter", "Space", "Escape"}
 
 
-def is_cancelled(tab, code, key, repeats):
-    tab.call("Input.dispatchKeyEvent", type="keyDown", code=code, key=key, autoRepeat=repeats)
-    answer = tab.value("last_key.defaultPrevented")
-    tab.call("Input.dispatchKeyEvent", type="keyUp", code=code, key=key)
-    if tab.shows(".pause"):
-        tab.press("KeyP", "p")
-    return answer
+def expect_cancelled(tab, screen, repeats, expected):
+    """`screen` selects what has to show before each key. P leads between a run and its pause."""
+    cancelled = set()
+    for code, key in KEYS:
+        if not tab.shows(screen):
+            tab.press("KeyP", "p")
+        assert tab.shows(screen), f"{screen} shows before {code}"
+        tab.call("Input.dispatchKeyEvent", type="keyDown", code=code, key=key, autoRepeat=repeats)
+        if tab.value("last_key.defaultPrevented"):
+            cancelled.add(code)
+        tab.call("Input.dispatchKeyEvent", type="keyUp", code=code, key=key)
+    assert cancelled == expected, f"{screen}, repeats={repeats}: {sorted(cancelled ^ expected)}"
 
 
 with open_tab() as tab:
     tab.start_driving()
     tab.value("addEventListener('keydown', event => last_key = event, true)")
-    for repeats in [False, True]:
-        cancelled = {code for code, key in KEYS if is_cancelled(tab, code, key, repeats)}
-        assert cancelled == USED, f"a run cancels just the keys that it uses: {sorted(cancelled ^ USED)}"
+    expect_cancelled(tab, ".touch-pad", False, USED_IN_A_RUN)
+    expect_cancelled(tab, ".touch-pad", True, USED_IN_A_RUN | PRESSING)
+    expect_cancelled(tab, ".pause", False, set())
+    expect_cancelled(tab, ".pause", True, PRESSING)
+
+    # Space would press Drive if that kept the focus.
+    tab.click("All bays")
+    tab.value("document.activeElement.blur()")
+    expect_cancelled(tab, ".menu", False, set())
+    expect_cancelled(tab, ".menu", True, PRESSING)
+
+    # At first, every key that repeats in the editor is held from before.
+    tab.click("New")
+    expect_cancelled(tab, ".board:focus", True, {code for code, _ in KEYS})
+    expect_cancelled(tab, ".board:focus", False, USED_IN_THE_EDITOR)
+    expect_cancelled(tab, ".board:focus", True, USED_IN_THE_EDITOR | PRESSING)
+    for field in ["#bay-name", "[type=range]"]:
+        tab.value(f"document.querySelector('{field}').focus()")
+        for repeats in [False, True]:
+            expect_cancelled(tab, f"{field}:focus", repeats, set())
 
 
 with open_tab() as tab:

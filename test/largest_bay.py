@@ -1,15 +1,7 @@
 #!/usr/bin/env -S python3 -B
 """Opens a link to the busiest bay that the limits allow, and drives and tries it in real time."""
-import base64, json, time, zlib
+import time
 from chromium import open_tab, wait_until
-
-
-def link(pieces):
-    design = {"start": {"x": 8, "y": 24}, "door": 24, "pieces": pieces}
-    text = json.dumps({"name": "Monsoon", "design": design, "par": 7}).encode()
-    sealed = zlib.crc32(text).to_bytes(4, "big") + text
-    return "#bay=" + base64.urlsafe_b64encode(sealed).decode().rstrip("=")
-
 
 # Twelve nozzles line each side of the way out, at their widest and longest.
 nozzles = [
@@ -17,12 +9,6 @@ nozzles = [
     for n in range(12)
     for y, aim in [(14, 90), (34, 270)]
 ]
-
-
-def click(tab, label):
-    button = f"[...document.querySelectorAll('button')].find(it => it.textContent == '{label}')"
-    wait_until(lambda: tab.value(f"!!{button}"), f"{label} shows")
-    tab.value(f"{button}.click()")
 
 
 def drive_out(tab, kind):
@@ -39,15 +25,14 @@ def drive_out(tab, kind):
 
 
 with open_tab() as tab:
-    tab.call("Page.navigate", url=tab.address + link(nozzles))
-    wait_until(lambda: tab.text(".bay[aria-pressed=true] strong") == "Monsoon", "the bay is chosen")
+    tab.open_link("Monsoon", nozzles)
     assert tab.value("location.hash") == "", "the link is taken out of the address"
     tab.value("frames = 0; (function count() { frames++; requestAnimationFrame(count) })()")
-    click(tab, "Drive")
+    tab.click("Drive")
     clock = drive_out(tab, "run")
 
     for label in ["All bays", "Edit", "Try"]:
-        click(tab, label)
+        tab.click(label)
     assert drive_out(tab, "trial") == clock, "a trial takes as long as a run in the saved bay"
-    click(tab, "Back to editor")
+    tab.click("Back to editor")
     wait_until(lambda: tab.text(".best-trial") == f"Best trial: 15 missed in {clock}", "the trial shows")

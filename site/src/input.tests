@@ -138,6 +138,32 @@ test "on every screen, the browser's own shortcuts are left to it" {
   }
 }
 
+test "P and M do nothing at the report, and nor do M, R and P on the menu" {
+  set_time_limit(2m)
+  tab = start_driving()
+  hold_keys(tab, ["up"], 6.5s)
+  for (keys, button) in [("p m", "Wash again"), ("escape", "Drive"), ("m r p", "Drive")] {
+    for key in keys.words() {
+      tab.press(key)
+      expect (key, tab.is_visible(button), tab.stored(:local, "sound")) == (key, true, none)
+    }
+  }
+
+  tab.click("Drive")
+  expect tab.is_visible("Mute")
+}
+
+test "leaving the window makes a key that's held in the editor wait to be pressed again" {
+  tab = open_game()
+  tab.click("New")
+  tab.key_down("right")
+  tab.key_repeat("right")
+  tab.hide()
+  tab.show()
+  tab.key_repeat("right")
+  expect tab.value("X") == "5"
+}
+
 test "Enter and Space still press a button once, however long they're held" {
   key = each("enter", "space")
   tab = start_driving()

@@ -86,6 +86,37 @@ test "Restart begins another trial, and the pause leads back to the editor as it
   expect tab.texts(css("dialog button")) == ["All bays", "Keep driving"]
 }
 
+test "after two trials, Cancel leaves the same bay chosen, and muting is remembered" {
+  tab = open_game()
+  choose(tab, "Lopsided")
+  tab.click("New")
+  for keys in ["m p", "p"] {
+    tab.click("Try")
+    press_each(tab, keys)
+    tab.click("Back to editor")
+    wait_out_double_tap()
+  }
+
+  tab.click("Cancel")
+  expect chosen(tab) == ["Lopsided"]
+  tab.reload()
+  tab.click("Drive")
+  expect tab.is_visible("Unmute")
+}
+
+test "a refused Save is still shown after a trial, but not in the next edit" {
+  tab = open_game()
+  tab.click("New")
+  tab.click("Save")
+  tab.click("Try")
+  tab.press("p")
+  tab.press_in("Back to editor", "enter")
+  expect problem(tab) == "Can’t save. Give it a name of 1 to 24 characters."
+  tab.click("Cancel")
+  tab.click("New")
+  expect problem(tab) == ""
+}
+
 test "Try is refused for a layout that can't be driven, but not for a full shelf" {
   tab = open_with(twelve_bays()[1..])
   tab.click("New")

@@ -96,6 +96,15 @@ test "a van that's pressed against a nozzle gets all thirteen of its jets" {
   expect run.fans[0].jets.count(jet => jet.panel == :grille) == 13
 }
 
+test "a van that's driven straight at a nozzle stops 20 cm short, with just its front soaped" {
+  var run = Run.in_design(with_piece(empty_plan, :nozzle(place(30, 12), :soap, 180, 56, 160)))
+  for _ in 0..720 { run.tick(Controls { pedal: 1 }) }
+  expect (run.van.position - xy(27.1, 12)).length() < 0.005
+  expect Panel.all.filter(panel => run.body.stage(panel) != :muddy)
+    == [:right_headlight, :grille, :left_headlight]
+  expect run.body.missed().count(panel => run.body.stage(panel) == :soaped) == 3
+}
+
 test "a slide into Learner Lane's soap never gets its mouth inside the van" {
   var run = Run(:learner), has_hit = false
   for tick in 0..1000 {

@@ -30,6 +30,32 @@ test "a wobbly tap selects a piece, and doesn't move it" {
   expect (tab.value("X"), tab.value("Y")) == ("27", "9")
 }
 
+test "a second finger ends a drag, and the piece stays where it had got to" {
+  tab = open_on_phone(800, 370)
+  tab.tap("Copy")
+  wait_out_double_tap()
+  tab.finger_down(editor_floor(), 27, 15)
+  tab.finger_move(editor_floor(), 33, 15)
+  tab.finger_down(editor_floor(), 20, 3, finger: 2)
+  tab.finger_move(editor_floor(), 38, 20)
+  for finger in [1, 2] { tab.finger_up(finger: finger) }
+  expect ["X", "Y", "Radius"].map(label => tab.value(label)) == ["33", "15", "2"]
+}
+
+test "only the left button selects a brush, which can then be turned the other way" {
+  tab = open_game()
+  tab.click("Copy")
+  tab.point_at(editor_floor(), 27, 15)
+  tab.right_click(editor_floor())
+  expect (tab.value("X"), tab.value("Y")) == ("4", "12")
+  press_floor(tab, :mouse, [xy(27, 15)])
+  tab.click("Counterclockwise")
+  tab.type("Name", "Mine")
+  tab.click("Save")
+  expect saved_plans(tab)[0].pieces[4..]
+    == [9.0, 15.0].map(y => Piece.brush(place(27, y), :counterclockwise, 40))
+}
+
 test "touch alone builds a bay and drives it, on a phone held either way" {
   set_time_limit(3m)
   (width, height) = each((800, 370), (390, 800))

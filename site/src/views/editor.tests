@@ -1,7 +1,7 @@
 import test_tabs { BrowserTab, css, role, wait }
 import ../driver { choose, chosen, fill, hold_keys, listed, open_game, open_mine, open_with }
-import ../driver { press_each, problem, saved_plans, saved_text, tab_to, tint_at, twelve_bays }
-import ../driver { washed }
+import ../driver { press_each, press_floor, problem, saved_plans, saved_text, tab_to, tint_at }
+import ../driver { twelve_bays, washed }
 import ../rules/plan { Piece, empty_plan, place, plan_of, with_piece }
 import ../rules/vector { xy }
 
@@ -250,6 +250,27 @@ test "a key that's held neither adds a second piece nor deletes a bay" {
   }
 
   expect saved_plans(tab) == [plan_of(:learner)]
+}
+
+test "a held Backspace removes just one piece, and selects the one before it" {
+  tab = open_game()
+  tab.click("Copy")
+  press_floor(tab, :mouse, [xy(27, 15)])
+  tab.key_down("backspace")
+  for _ in 0..4 { tab.key_repeat("backspace") }
+  tab.key_up("backspace")
+  expect tab.is_visible("5 of 24") and (tab.value("X"), tab.value("Y")) == ("27", "9")
+}
+
+test "neither Delete nor the bin removes the van or the door" {
+  tab = open_game()
+  tab.click("Copy")
+  for (point, fields) in [(xy(4, 12), "X Y"), (xy(52, 12), "Y")] {
+    press_floor(tab, :mouse, [point])
+    tab.press("delete")
+    expect tab.texts(css(".dial label")).join(" ") == fields
+    expect tab.is_visible("6 of 24") and tab.is_disabled("Remove")
+  }
 }
 
 test "the keyboard alone builds a bay and drives it, and typing is only typing" {
