@@ -1,6 +1,7 @@
 // A game in which the player slides a muddy van round a car wash.
 import browser
 import widgets/dialog
+import ./editing { CurrentEditor }
 import ./game
 import ./input
 import ./my_bays
@@ -8,7 +9,6 @@ import ./paint/scene
 import ./sound
 import ./views/bars { Dashboard, PauseDialog, tab_to_next_tool }
 import ./views/coach { Briefing, Coach }
-import ./views/editor { Editor, Job }
 import ./views/inspection { Inspection }
 import ./views/menu { Menu }
 import ./views/sharing { LinkOpener, ShareDialog }
@@ -64,26 +64,14 @@ fn release_key(event: KeyEvent) {
   if game.phase == :driving and event.code == "Space" { event.prevent_default() }
 }
 
-// What the editor has been opened on, while it's open.
-var job: Job? = none
-
-fn end_edit() {
-  @job = none
-  game.discard_trials()
-}
-
 view Page() {
-  if @job is some(job) {
-    <Editor job={job} on.close={end_edit()}><Game/></Editor>
-  } else {
-    <Game/>
-  }
+  if editing.is_open and not game.is_trial { <CurrentEditor/> } else { <Game/> }
   <div class="dark"><dialog.ConfirmDialog/></div>
 }
 
 view Game() {
   <main class="game dark" on.keydown={press_key(event)} on.keyup={release_key(event)}>
-    if game.phase == :choosing { <Menu on.edit={@job = value}/> } else { <Dashboard/> }
+    if game.phase == :choosing { <Menu/> } else { <Dashboard/> }
     <Coach/>
     <div class="hall">
       <canvas
@@ -99,6 +87,6 @@ view Game() {
     if game.phase == :finished { <Inspection run={game.run} venue={game.venue}/> }
     <ShareDialog/>
     // A trial is part of an edit, and a link waits until that's over.
-    if @job is none { <LinkOpener/> }
+    if not editing.is_open { <LinkOpener/> }
   </main>
 }

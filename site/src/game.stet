@@ -1,13 +1,12 @@
 // The run that's on the screen, and who is driving it.
 import storage
+import ./editing
 import ./input
 import ./my_bays
 import ./paint/effects { Effects }
 import ./rules/demo
-import ./rules/plan { Design }
 import ./rules/run { Run }
 import ./rules/score { Records, Score, inspect, read_records }
-import ./rules/trials { Trials }
 import ./rules/van { Controls, tick_seconds }
 import ./rules/venue { Venue }
 import ./sound
@@ -24,10 +23,6 @@ pub var effects = Effects()
 pub live is_parked = @phase == :choosing and @venue is :mine(_, _)
 
 pub live is_trial = @venue is :trial(_)
-
-// The trials of the edit that's under way, and the bay that was chosen before them.
-pub var trials = Trials()
-var venue_before_trials = Venue.built_in(:learner)
 
 live saved = storage.slot("records", Records {}, from_text: read_records)
 pub live records = @saved.value
@@ -47,17 +42,10 @@ pub fn start(venue: Venue) {
   begin(venue, :driving)
 }
 
-pub fn start_trial(design: Design) {
-  @venue_before_trials = @venue
-  start(:trial(design))
-}
-
 // This leads from a trial to the editor, and from any other run to the menu.
 pub fn leave() {
-  choose(if @is_trial { @venue_before_trials } else { @venue })
+  if @is_trial { editing.leave_trial() } else { choose(@venue) }
 }
-
-pub fn discard_trials() { @trials = Trials() }
 
 fn begin(venue: Venue, first_phase: Phase) {
   @venue = venue.latest(my_bays.shelf) else return choose(:built_in(:learner))
@@ -126,7 +114,7 @@ fn best_so_far() -> Score? {
   match try @venue.latest(my_bays.shelf) {
     :built_in(bay) => @records.best(bay)
     :mine(_, bay) => bay.best
-    :trial(design) => @trials.best_in(design)
+    :trial(design) => editing.trials.best_in(design)
   }
 }
 
@@ -138,7 +126,7 @@ fn record(verdict: Score) -> Bool {
     }
     :mine(id, bay) => my_bays.enter(id, bay.design, verdict)
     :trial(design) => {
-      @trials.enter(design, verdict)
+      editing.enter_trial(design, verdict)
       true
     }
   }

@@ -2,7 +2,7 @@ import test_tabs { BrowserTab, css, role, wait }
 import ../driver { choose, chosen, fill, hold_keys, listed, open_game, open_mine, open_with }
 import ../driver { press_each, press_floor, problem, saved_plans, saved_text, tab_to, tint_at }
 import ../driver { twelve_bays, washed }
-import ../rules/plan { Piece, empty_plan, place, plan_of, with_piece }
+import ../rules/plan { Piece, Plan, empty_plan, place, plan_of, with_piece }
 import ../rules/vector { xy }
 
 with test_tabs

@@ -2,16 +2,16 @@
 import icons { Icon }
 import page
 import widgets/dialog
+import ../editing
 import ../game
 import ../my_bays
 import ../rules/bays { Bay }
 import ../rules/plan { Plan, empty_plan }
 import ../rules/shelf { MyBay, most_bays }
-import ./editor { Job }
 import ./sharing { ShareButton }
 import ./stars { Stars }
 
-pub view Menu(on.edit: Job) {
+pub view Menu() {
   <header class="menu">
     <hgroup>
       <h1>"Drift " <span>"Through"</span> " the Wash"</h1>
@@ -20,7 +20,7 @@ pub view Menu(on.edit: Job) {
     <div class="bays" role="group" aria-label="Bays">
       for bay in Bay.all { <BayButton bay={bay}/> }
     </div>
-    <MyBays on.edit={on.edit(value)}/>
+    <MyBays/>
     <button class="primary start" autofocus on.click={game.start(game.venue)}>"Drive"</button>
   </header>
 }
@@ -42,7 +42,7 @@ view BayButton(bay: Bay) {
   </button>
 }
 
-fn new_bay(plan: Plan) -> Job { Job { id: page.uuid(), name: "", plan } }
+fn begin_new_bay(plan: Plan) { editing.begin(page.uuid(), "", plan) }
 
 action ask_to_delete(id: Text, name: Text) {
   skip if running
@@ -57,7 +57,7 @@ action ask_to_delete(id: Text, name: Text) {
   if is_sure { my_bays.delete(id) }
 }
 
-view MyBays(on.edit: Job) {
+view MyBays() {
   live chosen = if game.venue is :mine(id, _) { some(id) } else { none }
 
   // On a small screen the list scrolls, and a bay that has just been added is at its end.
@@ -69,16 +69,16 @@ view MyBays(on.edit: Job) {
 
   <div class="mine-bar">
     <h2>"My bays " <small>"{my_bays.shelf.bays.size} of {most_bays}"</small></h2>
-    <button disabled={my_bays.shelf.is_full()} on.click={on.edit(new_bay(empty_plan))}>
+    <button disabled={my_bays.shelf.is_full()} on.click={begin_new_bay(empty_plan)}>
       <Icon name={icons.plus}/>
       "New"
     </button>
-    <button disabled={my_bays.shelf.is_full()} on.click={on.edit(new_bay(game.venue.plan()))}>
+    <button disabled={my_bays.shelf.is_full()} on.click={begin_new_bay(game.venue.plan())}>
       <Icon name={icons.copy_icon}/>
       "Copy"
     </button>
     if game.venue is :mine(id, bay) {
-      <button on.click={on.edit(Job { id, name: bay.name, plan: bay.design })}>
+      <button on.click={editing.begin(id, bay.name, bay.design)}>
         <Icon name={icons.pencil}/>
         "Edit"
       </button>
