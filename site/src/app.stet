@@ -3,11 +3,10 @@ import browser
 import widgets/dialog
 import ./editing { CurrentEditor }
 import ./game
-import ./input
+import ./keys
 import ./my_bays
 import ./paint/scene
-import ./sound
-import ./views/bars { Dashboard, PauseDialog, tab_to_next_tool }
+import ./views/bars { Dashboard, PauseDialog }
 import ./views/coach { Briefing, Coach }
 import ./views/inspection { Inspection }
 import ./views/menu { Menu }
@@ -36,41 +35,20 @@ fn animate(canvas: HTMLCanvasElement) {
   }
 }
 
-fn press_key(event: KeyEvent) {
-  // This comes first, so that a held key presses no button on the menu either.
-  pressed = input.fresh_press(event)
-  if game.phase != :driving or input.is_for_browser(event) { return }
-  if input.control_of(event.code) is some(control) {
-    input.hold(event.code, control)
-  } else if pressed is some(command) {
-    match command {
-      :mute => sound.toggle()
-      :restart => game.start(game.venue)
-      :pause | :escape => game.pause()
-    }
-  } else if event.key == "Tab" {
-    tab_to_next_tool(event.shift)
-  } else if input.command_of(event.code, event.key) is none {
-    return
-  }
-
-  event.prevent_default()
-}
-
-fn release_key(event: KeyEvent) {
-  input.release(event.code)
-
-  // Space would press the focused button now, if a modifier had left it to the browser.
-  if game.phase == :driving and event.code == "Space" { event.prevent_default() }
-}
-
 view Page() {
   if editing.is_open and not game.is_trial { <CurrentEditor/> } else { <Game/> }
   <div class="dark"><dialog.ConfirmDialog/></div>
 }
 
 view Game() {
-  <main class="game dark" on.keydown={press_key(event)} on.keyup={release_key(event)}>
+  // The pause and the report are dialogs, which hear their own keys.
+  live screen: keys.Screen = if game.phase == :driving { :run } else { :menu }
+
+  <main
+    class="game dark"
+    on.keydown={keys.press(@screen, event)}
+    on.keyup={keys.release(@screen, event)}
+  >
     if game.phase == :choosing { <Menu/> } else { <Dashboard/> }
     <Coach/>
     <div class="hall">

@@ -47,6 +47,9 @@ pub fn begin(id: Text, name: Text, plan: Plan) {
   @is_try_refused = false
 }
 
+pub fn shift_selected(across: Int, down: Int) { @sketch.shift(across, down) }
+pub fn remove_selected() { @sketch.remove() }
+
 pub fn cancel() { @is_open = false }
 
 // If the layout can't be driven, this selects what's at fault.

@@ -2,6 +2,7 @@
 import storage
 import ./editing
 import ./input
+import ./keys
 import ./my_bays
 import ./paint/effects { Effects }
 import ./rules/demo
@@ -53,13 +54,19 @@ fn begin(venue: Venue, first_phase: Phase) {
   @effects = Effects()
   @phase = first_phase
   sound.hush()
-  input.release_all()
+  forget_what_is_held()
 }
 
 pub fn pause() {
   if @phase == :driving { @phase = :paused }
   sound.hush()
+  forget_what_is_held()
+}
+
+// A key or a finger that's down now may be let go where that's never heard.
+fn forget_what_is_held() {
   input.release_all()
+  keys.forget_presses()
 }
 
 pub fn resume() {

@@ -3,7 +3,7 @@ import browser
 import icons { Icon }
 import widgets/dialog
 import ../game
-import ../input
+import ../keys
 import ../rules/panels { panel_count }
 import ../rules/run { clock_text }
 import ../sound
@@ -75,12 +75,7 @@ pub view PauseDialog() {
     class="pause"
     aria-label="Paused"
     on.close={game.resume()}
-    on.keydown={match input.fresh_press(event) {
-      some(:pause) => game.resume()
-      some(:restart) => game.start(game.venue)
-      some(:mute) => sound.toggle()
-      else => return
-    }}
+    on.keydown={keys.press(:pause, event)}
   >
     <h2>"Paused"</h2>
     <Briefing/>

@@ -1,6 +1,6 @@
 // The screen where a bay is built.
 import ../editing
-import ../input
+import ../keys
 import ../my_bays
 import ../rules/plan { Fault }
 import ../rules/shelf { Name, longest_name, most_bays }
@@ -32,26 +32,10 @@ pub view Editor(edit name: Text, edit sketch: Sketch) {
     none
   }
 
-  // Keys that no field has taken work on whatever is selected.
-  fn press_key(event: KeyEvent) {
-    if input.swallow_if_left_over(event) { return }
-    if event.in_text_field or input.is_for_browser(event) { return }
-
-    // This stops a held key from pressing a button again. The editor has no use for a command.
-    _ = input.fresh_press(event)
-    match event.key {
-      "ArrowLeft" => @sketch.shift(-1, 0)
-      "ArrowRight" => @sketch.shift(1, 0)
-      "ArrowUp" => @sketch.shift(0, -1)
-      "ArrowDown" => @sketch.shift(0, 1)
-      "Delete" | "Backspace" => if not event.repeat { @sketch.remove() }
-      else => return
-    }
-
-    event.prevent_default()
-  }
-
-  <main class="editor dark" on.keydown={press_key(event)}>
+  <main
+    class="editor dark"
+    on.keydown={keys.press(if event.in_text_field { :field } else { :editor }, event)}
+  >
     <header>
       <h1>
         if editing.is_new { "New bay" } else { "Edit bay" }

@@ -1,7 +1,7 @@
 // The report at the exit, with a photo of each spot that was missed.
 import widgets/dialog
 import ../game
-import ../input
+import ../keys
 import ../rules/bodywork { Bodywork }
 import ../rules/coat { Stage }
 import ../rules/panels { Panel }
@@ -46,7 +46,7 @@ pub view Inspection(run: Run, venue: Venue) {
     class="inspection"
     aria-label="Exit inspection"
     on.close={game.leave()}
-    on.keydown={if input.fresh_press(event) == :restart { game.start(venue) }}
+    on.keydown={keys.press(:report, event)}
   >
     <div class="findings">
       // The focus starts here and not on a button, which a late tap of the handbrake would press.

@@ -1,6 +1,6 @@
 // The editor's controls for adding a piece, and for adjusting the selected one.
 import icons { Icon }
-import ../input
+import ../keys
 import ../rules/contact { Turning }
 import ../rules/plan { Plan, most_pieces }
 import ../rules/sketch { Item, Kind, Setting, Sketch }
@@ -125,7 +125,8 @@ view Dial(setting: Setting, units: F64, on.set: F64) {
       value={units}
       on.input={on.set(value)}
       on.keydown={
-        _ = input.swallow_if_left_over(event)
+        // The editor can't tell a slider from a button, and would move the piece as well.
+        keys.press(:field, event)
         event.stop_propagation()
       }
     />

@@ -4,7 +4,7 @@ import icons { Icon }
 import router
 import widgets/dialog
 import ../game
-import ../input
+import ../keys
 import ../my_bays
 import ../rules/link { link_to, read_link }
 import ../rules/shelf { MyBay, most_bays }
@@ -44,7 +44,7 @@ view LinkDialog(name: Str, link: Str) {
     class="share"
     aria-label="Share"
     on.close={@shared = none}
-    on.keydown={_ = input.fresh_press(event)}
+    on.keydown={keys.press(:share, event)}
   >
     <h2>"Dare a friend"</h2>
     <p>"This link holds " <b>{name}</b> ", with its layout and its par."</p>

@@ -85,7 +85,7 @@ test "a control stays held until the last of its keys is let go" {
     == tab.texts(css(".strip li")).sorted()
 }
 
-type Screen = menu | road | pause | report
+const game_screens = [Screen.menu, :run, :pause, :report]
 
 // These mean something to the game, to a button or to a dialog.
 const commands = ["r", "m", "enter", "p", "escape"]
@@ -97,18 +97,18 @@ fn go_to(tab: BrowserTab, screen: Screen) {
   wait(200ms)
   if screen is :menu | :pause { tab.click("Pause") }
   if screen == :menu { tab.click("All bays") }
-  if screen == :road { tab.focus("Pause") }
+  if screen == :run { tab.focus("Pause") }
   expect tab.is_visible(match screen {
     :menu => "Drive"
-    :road => "Pause"
+    :run => "Pause"
     :pause => "Keep driving"
-    :report => "Wash again"
+    else => "Wash again"
   })
 }
 
 test "on every screen, a key that's still held from before does nothing more" {
   set_time_limit(2m)
-  screen = each(Screen.all)
+  screen = each(game_screens)
   tab = start_driving()
   for key in commands {
     tab.key_down(key)
@@ -126,7 +126,7 @@ test "on every screen, a key that's still held from before does nothing more" {
 
 test "on every screen, the browser's own shortcuts are left to it" {
   set_time_limit(2m)
-  screen = each(Screen.all)
+  screen = each(game_screens)
   tab = start_driving()
   go_to(tab, screen)
   before = tab.screen()
