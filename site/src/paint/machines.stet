@@ -2,7 +2,7 @@
 import browser
 import math { tau }
 import ../rules/contact { Brush, shaft_radius }
-import ../rules/run { Fan }
+import ../rules/fans { Fan }
 import ../rules/spray { Liquid, Nozzle }
 import ../rules/vector { toward }
 import ./colors { liquid_color }

@@ -2,7 +2,8 @@
 import browser
 import ../rules/bays { Layout }
 import ../rules/bodywork { Bodywork }
-import ../rules/run { Fan, Run }
+import ../rules/fans { Fan }
+import ../rules/run { Run }
 import ../rules/van { Van }
 import ../rules/vector { Vector, xy }
 import ./camera

@@ -1,13 +1,15 @@
 // One trip through a bay, from the start to the exit.
+import ./barriers { in_the_way_of, in_the_way_of_the_van, spray_barriers, van_barriers }
 import ./bays { Bay, Layout }
 import ./bodywork { Bodywork }
 import ./coat { Coat, Treatment }
-import ./contact { Brush, bounce_off, is_astride, is_clear_of, shaft_radius }
+import ./contact { Brush, bounce_off, is_astride, is_clear_of }
+import ./fans { Fan, are_aimed, throw_fans }
 import ./floor { Floor }
 import ./panels { Panel }
 import ./plan { Design }
-import ./shapes { Solid, pillar }
-import ./spray { Jet, Liquid, Nozzle }
+import ./shapes { Solid }
+import ./spray { Liquid, Nozzle }
 import ./van { Controls, Grip, Van, axle_offset, tick_seconds, ticks_a_second }
 import ./vector { Pose, Vector, xy }
 
@@ -15,12 +17,6 @@ import ./vector { Pose, Vector, xy }
 const drip_rate = 0.9
 const pooling_rate = 0.2
 const sluicing_rate = 1.5
-
-// The jets that one nozzle is throwing now. The same ones wet the van and are drawn.
-pub data Fan { liquid: Liquid, jets: List<Jet> }
-
-// No jet gets anywhere from a mouth that's inside a solid.
-pub fn Fan.is_buried(self) -> Bool { @jets.all(jet => jet.length == 0.0) }
 
 pub type Run {
   pub readonly layout: Layout,
@@ -36,38 +32,14 @@ pub type Run {
   pub readonly rubs: List<Vector> = [],
   pub readonly impact: F64 = 0.0,
 
-  // Bristles stop spray, though the van can sink into them. Each nozzle has its own list.
+  // These follow from the layout, and are kept so that a tick needn't list them again.
   stops_van: List<Solid>,
   stops_spray: List<List<Solid>>,
 }
   claim @stops_spray.size == @layout.nozzles.size and every index, nozzle in @layout.nozzles {
     identical(@stops_spray[index], in_the_way_of(nozzle, @layout))
   }
-  claim identical(
-    @stops_van,
-    all_that_stands(@layout, _ => shaft_radius) + @layout.nozzles.map(nozzle => nozzle.spout()),
-  )
-
-// Every wall, pillar, nozzle's post and brush in a bay.
-spec fn all_that_stands(layout: Layout, radius_of: fn(Brush) -> F64) -> [Solid] {
-  layout.walls()
-    + layout.nozzles.map(nozzle => nozzle.post())
-    + layout.brushes.map(brush => pillar(brush.center, radius_of(brush)))
-}
-
-// All of that stops a nozzle's jets, and so does each spout whose mouth is somewhere else.
-spec fn in_the_way_of(nozzle: Nozzle, layout: Layout) -> [Solid] {
-  others = layout.nozzles.filter(other => other.position != nozzle.position)
-  all_that_stands(layout, brush => brush.radius) + others.map(other => other.spout())
-}
-
-// Each nozzle has its own fan, of its own liquid, which is thrown at the van where it is now.
-spec fn Run.is_aimed(self) -> Bool {
-  @fans.size == @layout.nozzles.size and every index, nozzle in @layout.nozzles {
-    @fans[index].liquid == nozzle.liquid
-      and nozzle.throws(@fans[index].jets, @van.pose(), in_the_way_of(nozzle, @layout))
-  }
-}
+  claim identical(@stops_van, in_the_way_of_the_van(@layout))
 
 // A point is inside the van if no panel faces it.
 spec fn has_mouth_inside(van: Pose, nozzles: [Nozzle]) -> Bool {
@@ -75,8 +47,6 @@ spec fn has_mouth_inside(van: Pose, nozzles: [Nozzle]) -> Bool {
     every panel: Panel { not panel.edge(van).faces(nozzle.position) }
   }
 }
-
-spec fn Fan.wets(self, panel: Panel) -> Bool { @jets.any(jet => jet.panel == panel) }
 
 spec fn is_sprayed(panel: Panel, fans: [Fan], liquid: Liquid) -> Bool {
   any fan in fans { fan.liquid == liquid and fan.wets(panel) }
@@ -127,30 +97,16 @@ pub fn Run.in_design(design: Design) -> Run {
 }
 
 fn Run.laid_out(take layout: Layout) -> Run {
-  fixed = layout.walls() + layout.nozzles.map(nozzle => nozzle.post())
-  bristles = layout.brushes.map(brush => brush.bristles())
   var run = Run {
     van: Van { position: layout.start },
-    stops_van: fixed
-      + layout.brushes.map(brush => brush.shaft())
-      + layout.nozzles.map(nozzle => nozzle.spout()),
-    stops_spray: layout.nozzles.map(
-      nozzle => fixed + bristles + spouts_away_from(nozzle.position, layout.nozzles)
-    ),
+    stops_van: van_barriers(layout),
+    stops_spray: spray_barriers(layout),
     layout,
   }
 
   run.aim_nozzles()
   run
 }
-
-// A jet starts inside any spout that ends at its mouth, so those can't stop it.
-fn spouts_away_from(mouth: Vector, nozzles: [Nozzle]) -> List<Solid> {
-  nozzles.filter(nozzle => nozzle.position != mouth).map(nozzle => nozzle.spout())
-}
-
-// The spray as it would fall, for the editor to show. The layout may be one that can't be driven.
-pub fn fans_at_start(layout: Layout) -> List<Fan> { Run.laid_out(layout).fans }
 
 pub fn Run.is_over(self) -> Bool { @van.position.x > @layout.exit.x }
 
@@ -255,12 +211,10 @@ fn Run.move_van(edit self, controls: Controls) {
 }
 
 fn Run.aim_nozzles(edit self) {
-  pose = @van.pose()
-  @fans = List.filled_by(@layout.nozzles.size, index => {
-    nozzle = @layout.nozzles[index]
-    Fan { liquid: nozzle.liquid, jets: nozzle.jets(pose, @stops_spray[index]) }
-  })
+  @fans = throw_fans(@layout.nozzles, @van.pose(), @stops_spray)
 }
+
+spec fn Run.is_aimed(self) -> Bool { are_aimed(@fans, @layout, @van.pose()) }
 
 fn Run.wash(edit self) {
   claim identical(self, Run { ..old self, body: @body, changed: @changed })

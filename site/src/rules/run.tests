@@ -1,10 +1,23 @@
+// Only this file can reach inside a Run, so it also sets runs up for the tests of a tick's steps.
 import ./coat { Stage }
 import ./demo
 import ./plan { Piece, Plan, empty_plan, place, plan_of, with_piece }
-import ./shapes { Segment }
+import ./shapes { Segment, pillar }
 import ./vector { toward }
 
-fn straight_on(bay: Bay, until_x: F64) -> Run {
+// The van starts at (20, 12), pointing east.
+pub const empty_hall = Layout { start: xy(20, 12), exit: xy(52, 12), nozzles: [], brushes: [] }
+
+pub fn run_in(layout: Layout) -> Run { Run.laid_out(layout) }
+
+pub fn parked_among(nozzles: [Nozzle], brushes: [Brush]) -> Run {
+  Run.laid_out(Layout { ..empty_hall, nozzles, brushes })
+}
+
+// This is 5 m from the parked van's left side, and can wet all of it.
+pub const on_the_left = Nozzle { liquid: :soap, position: xy(19.8, 5.75), aim: 90 }
+
+pub fn straight_on(bay: Bay, until_x: F64) -> Run {
   var run = Run(bay)
   for _ in 0..1500 {
     if run.van.position.x < until_x { run.tick(Controls { pedal: 1 }) }
@@ -12,6 +25,32 @@ fn straight_on(bay: Bay, until_x: F64) -> Run {
 
   run
 }
+
+// Gives every panel the treatments that take it to a stage.
+pub fn bring_to(edit run: Run, stage: Stage) {
+  for treatment in [Treatment.soap, :scrub, :rinse][..Int(stage)] {
+    for panel in Panel.all {
+      for _ in 0..12 { run.body.treat(panel, treatment) }
+    }
+  }
+}
+
+// The clock is started by hand, so that the van needn't move.
+pub fn stand(edit run: Run, ticks: Int) {
+  run.ticks += 1
+  for _ in 0..ticks { run.tick(Controls {}) }
+}
+
+pub fn put_van(edit run: Run, van: Van) {
+  run.van = van
+  run.aim_nozzles()
+}
+
+pub fn wetted(run: Run) -> List<Panel> {
+  Panel.all.filter(panel => run.fans.any(fan => fan.jets.any(jet => jet.panel == panel)))
+}
+
+pub type Percent = Int where 0 <= it <= 100
 
 test "the clock waits for the pedal, and nothing touches the van at the start" {
   var run = Run(each(Bay.all))
@@ -84,18 +123,6 @@ test "a pirouette between the pillar and the soap doesn't leave the van stuck on
   expect (run.van.position - xy(47.5, 7)).length() > 4.0
 }
 
-fn wetted(run: Run) -> List<Panel> {
-  Panel.all.filter(panel => run.fans.any(fan => fan.jets.any(jet => jet.panel == panel)))
-}
-
-test "a van that's pressed against a nozzle gets all thirteen of its jets" {
-  var run = Run(:learner)
-  run.van = Van { position: xy(13, 12), heading: (-90.0).to_radians() }
-  for _ in 0..200 { run.tick(Controls { pedal: 1 }) }
-  expect run.van.position.y < 9.0
-  expect run.fans[0].jets.count(jet => jet.panel == :grille) == 13
-}
-
 test "a van that's driven straight at a nozzle stops 20 cm short, with just its front soaped" {
   var run = Run.in_design(with_piece(empty_plan, :nozzle(place(30, 12), :soap, 180, 56, 160)))
   for _ in 0..720 { run.tick(Controls { pedal: 1 }) }
@@ -121,29 +148,6 @@ test "a slide into Learner Lane's soap never gets its mouth inside the van" {
 
   expect has_hit
 }
-
-fn wetted_when_parked(bay: Bay, position: Vector) -> List<Panel> {
-  var run = Run(bay)
-  run.van.position = position
-  run.aim_nozzles()
-  wetted(run)
-}
-
-test "a bay's own pillars and walls shelter the van" {
-  expect wetted_when_parked(:backward, xy(39.5, 7)).is_empty()
-  expect wetted_when_parked(:backward, xy(39.5, 10)).has(:grille)
-  expect wetted_when_parked(:burst, xy(47, 17)).is_empty()
-  expect wetted_when_parked(:burst, xy(40, 17)).has(:left_cab_door)
-}
-
-// The van starts at (20, 12), pointing east.
-const empty_hall = Layout { start: xy(20, 12), exit: xy(52, 12), nozzles: [], brushes: [] }
-
-fn parked_among(nozzles: [Nozzle], brushes: [Brush]) -> Run {
-  Run.laid_out(Layout { ..empty_hall, nozzles, brushes })
-}
-
-type Percent = Int where 0 <= it <= 100
 
 // It stands `along` the parked van's side, with up to half a meter to spare. It's a pillar, or the
 // end of a wall that leads away from the van, or a wall that runs beside it.
@@ -212,37 +216,6 @@ test "however the van hits a nozzle, the mouth stays outside and its jets wet wh
     expect not is_within(run.van, nozzle.position)
     expect run.fans[0].jets.all(jet => jet.length == nozzle.reach or jet.panel is not none)
   }
-}
-
-// This is 5 m from the parked van's left side, and can wet all of it.
-const on_the_left = Nozzle { liquid: :soap, position: xy(19.8, 5.75), aim: 90 }
-
-// In the four bays, no fan reaches another machine.
-test "a brush's bristles and another nozzle's post shelter the van" {
-  expect wetted(parked_among([on_the_left], [])).size == 5
-
-  brush = Brush { center: xy(19.8, 8.5), turning: :clockwise, radius: 1.5 }
-  expect wetted(parked_among([on_the_left], [brush])).is_empty()
-
-  // Its post is at (19.8, 10).
-  neighbor = Nozzle { liquid: :soap, position: xy(20.5, 10), aim: 0, reach: 0.1 }
-  expect wetted(parked_among([on_the_left, neighbor], []))
-    == [:left_wing, :left_cab_door, :left_wheel_arch, :left_tail]
-}
-
-// Gives every panel the treatments that take it to a stage.
-fn bring_to(edit run: Run, stage: Stage) {
-  for treatment in [Treatment.soap, :scrub, :rinse][..Int(stage)] {
-    for panel in Panel.all {
-      for _ in 0..12 { run.body.treat(panel, treatment) }
-    }
-  }
-}
-
-// The clock is started by hand, so that the van needn't move.
-fn stand(edit run: Run, ticks: Int) {
-  run.ticks += 1
-  for _ in 0..ticks { run.tick(Controls {}) }
 }
 
 fn left_side_after_a_second(liquid: Liquid, stage: Stage) -> Stage {
@@ -482,67 +455,5 @@ test "in any bay that can be saved, the van starts clear and stays in the hall" 
 
     for solid in run.stops_van { expect_no_overlap(run.van, solid) }
     expect run.van.position.x > 0.0 and 0.0 < run.van.position.y < 24.0
-  }
-}
-
-const soap_above = Piece.nozzle(place(20, 5), :soap, 90, 56, 160)
-
-// The van stands at (20, 12), with the handbrake and the throttle held.
-fn soaped_after(ticks: Int, pieces: [Piece]) -> List<Panel> {
-  var run = Run.in_design(Plan { ..empty_plan, start: place(20, 12), pieces })
-  for _ in 0..ticks { run.tick(Controls { pedal: 1, handbrake: true }) }
-  Panel.all.filter(panel => run.body.stage(panel) == :soaped)
-}
-
-test "another nozzle's spout shelters the van" {
-  expect soaped_after(120, [soap_above, :nozzle(place(20, 8), :water, 0, 56, 160)])
-    == [:left_wing, :left_cab_door]
-  expect soaped_after(120, [soap_above, :nozzle(place(20, 6), :water, 0, 56, 160)]) == [:left_wing]
-}
-
-test "a spout stops neither its own jets nor those of a nozzle on the same spot" {
-  left_side = Panel.all.filter(panel => panel.side == :left)
-  expect soaped_after(12, [soap_above]) == left_side
-  expect soaped_after(6, [soap_above, soap_above]) == left_side
-}
-
-// A nozzle on the grid, within two meters of the others, so that they often hide or bury each
-// other.
-type Step = Int where 0 <= it <= 4
-data Huddled { across: Step, down: Step, aim: Percent }
-
-fn Huddled.nozzle(self) -> Nozzle {
-  position = xy(19, 6) + xy(F64(@across), F64(@down)) / 2.0
-  Nozzle { liquid: :soap, position, aim: F64(@aim) * 3.6, spread: 90 }
-}
-
-// This goes by what stops the van, and not by the list of what stops spray.
-test "a jet passes through nothing hard but a spout at its mouth, and stops only at something" (
-  huddle: [Huddled; 4],
-) {
-  set_time_limit(2m)
-  run = parked_among(huddle.map(member => member.nozzle()), [])
-  for index, nozzle in run.layout.nozzles {
-    hard = run.stops_van.filter(solid => solid.radius != 0.2 or solid.spine.to != nozzle.position)
-    for jet in run.fans[index].jets {
-      var walked = 0.0
-      while walked < jet.length {
-        expect hard.all(solid => solid.distance_to(jet.ray.point_at(walked)) > -1e-6)
-        walked += 0.1
-      }
-
-      expect jet.length == nozzle.reach
-        or jet.panel is not none
-        or hard.any(solid => solid.distance_to(jet.end()) < 1e-6)
-    }
-  }
-}
-
-test "in a built-in bay, no jet comes to another nozzle's spout" {
-  nozzles = each(Bay.all).layout().nozzles
-  for nozzle in nozzles {
-    spouts = spouts_away_from(nozzle.position, nozzles)
-    expect nozzle.jets(Van { position: xy(99, 99) }.pose(), spouts)
-      .all(jet => jet.length == nozzle.reach)
   }
 }

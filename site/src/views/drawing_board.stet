@@ -4,7 +4,7 @@ import extra/gestures
 import ../paint/camera
 import ../paint/scene
 import ../rules/drag { Drag, grab, handles, item_at }
-import ../rules/run { fans_at_start }
+import ../rules/fans { fans_at_start }
 import ../rules/shapes { Segment, Solid }
 import ../rules/sketch { Sketch, item_at_fault }
 import ../rules/vector { Vector, xy }
