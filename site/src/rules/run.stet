@@ -3,13 +3,14 @@ import ./barriers { in_the_way_of, in_the_way_of_the_van, spray_barriers, van_ba
 import ./bays { Bay, Layout }
 import ./bodywork { Bodywork }
 import ./coat { Coat, Treatment }
-import ./contact { Brush, bounce_off, is_astride, is_clear_of }
+import ./contact { Brush }
 import ./fans { Fan, are_aimed, throw_fans }
 import ./floor { Floor }
+import ./motion { has_mouth_inside, is_van_clear, move_among }
 import ./panels { Panel }
 import ./plan { Design }
 import ./shapes { Solid }
-import ./spray { Liquid, Nozzle }
+import ./spray { Liquid }
 import ./van { Controls, Grip, Van, axle_offset, tick_seconds, ticks_a_second }
 import ./vector { Pose, Vector, xy }
 
@@ -40,13 +41,6 @@ pub type Run {
     identical(@stops_spray[index], in_the_way_of(nozzle, @layout))
   }
   claim identical(@stops_van, in_the_way_of_the_van(@layout))
-
-// A point is inside the van if no panel faces it.
-spec fn has_mouth_inside(van: Pose, nozzles: [Nozzle]) -> Bool {
-  any nozzle in nozzles {
-    every panel: Panel { not panel.edge(van).faces(nozzle.position) }
-  }
-}
 
 spec fn is_sprayed(panel: Panel, fans: [Fan], liquid: Liquid) -> Bool {
   any fan in fans { fan.liquid == liquid and fan.wets(panel) }
@@ -110,19 +104,6 @@ fn Run.laid_out(take layout: Layout) -> Run {
 
 pub fn Run.is_over(self) -> Bool { @van.position.x > @layout.exit.x }
 
-fn Run.is_van_clear(self) -> Bool {
-  pose = @van.pose()
-  @stops_van.all(solid => is_clear_of(pose, solid))
-}
-
-// `is_clear_of` measures from the van's outline, so it can't tell which side of that a mouth is on.
-fn Run.are_mouths_outside(self) -> Bool {
-  claim result == not has_mouth_inside(@van.pose(), @layout.nozzles)
-
-  pose = @van.pose()
-  @layout.nozzles.all(nozzle => Panel.all.any(panel => panel.edge(pose).faces(nozzle.position)))
-}
-
 pub fn Run.grip(self) -> Grip {
   pose = @van.pose()
   Grip {
@@ -146,7 +127,7 @@ pub fn Run.tick(edit self, controls: Controls) {
   claim identical(@layout, old @layout)
 
   // No driving forces the van into a wall, a pillar, a nozzle or a brush's shaft.
-  claim if (old self).is_van_clear() { @is_van_clear() }
+  claim if is_van_clear((old @van).pose(), @stops_van) { is_van_clear(@van.pose(), @stops_van) }
 
   // Nor does it get a nozzle's mouth, where the jets start, inside the van.
   claim if not has_mouth_inside((old @van).pose(), @layout.nozzles) {
@@ -183,31 +164,8 @@ pub fn Run.tick(edit self, controls: Controls) {
 
 fn Run.move_van(edit self, controls: Controls) {
   claim identical(self, Run { ..old self, van: @van, rubs: @rubs, impact: @impact })
-  claim if (old self).is_van_clear() { @is_van_clear() }
-  claim if not has_mouth_inside((old @van).pose(), @layout.nozzles) {
-    not has_mouth_inside(@van.pose(), @layout.nozzles)
-  }
 
-  Van { position, heading, .. } = @van
-  @van.drive(controls, @grip())
-  @rubs.clear()
-  for brush in @layout.brushes {
-    if brush.kick(edit @van) is some(point) { @rubs.push(point) }
-  }
-
-  @impact = 0.0
-  for solid in @stops_van { @impact += bounce_off(edit @van, solid) }
-
-  if @is_van_clear() and @are_mouths_outside() { return }
-
-  // In a tight spot, one solid bounces the van into another. It has no room to move, so it stays.
-  // If brushes have flung it past a solid's middle, it's too late to bounce, so it stops dead.
-  pose = @van.pose()
-  if @stops_van.any(solid => is_astride(pose, solid)) {
-    @van = Van { position, heading, wheel_angle: @van.wheel_angle }
-  } else {
-    @van = Van { ..@van, position, heading }
-  }
+  (@rubs, @impact) = move_among(edit @van, controls, @grip(), @layout, @stops_van)
 }
 
 fn Run.aim_nozzles(edit self) {
