@@ -2,7 +2,7 @@
 import json { Json }
 import ./bays { Bay }
 import ./panels { Panel, panel_count }
-import ./run { Run, clock_text }
+import ./run { Run }
 import ./van { ticks_a_second }
 
 // A van that has missed no more than this many panels still earns a star.
@@ -30,6 +30,10 @@ pub fn Score.outcome(self) -> Text {
   verdict = if @missed == 0 { "Spotless" } else { "{@missed} missed" }
   "{verdict} in {clock_text(@ticks)}"
 }
+
+pub fn clock_text(ticks: Int) -> Text { "{(F64(ticks) / F64(ticks_a_second)).to_fixed(2)} s" }
+
+expect clock_text(0) == "0.00 s" and clock_text(12305) == "123.05 s"
 
 // A draft has no par, and nor has a trial.
 pub fn Score.stars(self, par: Int?) -> Int {

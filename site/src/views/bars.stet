@@ -5,7 +5,7 @@ import widgets/dialog
 import ../game
 import ../keys
 import ../rules/panels { panel_count }
-import ../rules/run { clock_text }
+import ../rules/score { clock_text }
 import ../sound
 import ./coach { Briefing }
 import ./tap_shield

@@ -5,8 +5,8 @@ import ../keys
 import ../rules/bodywork { Bodywork }
 import ../rules/coat { Stage }
 import ../rules/panels { Panel }
-import ../rules/run { Run, clock_text }
-import ../rules/score { inspect, misses_for_a_star }
+import ../rules/run { Run }
+import ../rules/score { clock_text, inspect, misses_for_a_star }
 import ../rules/venue { Venue }
 import ./bars { LeaveButton }
 import ./panel_art { PanelArt }
