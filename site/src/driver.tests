@@ -6,6 +6,7 @@ import ./rules/plan { Design, Plan, empty_plan, plan_of }
 import ./rules/run { Run }
 import ./rules/score { Score }
 import ./rules/shelf { Shelf, read_shelf, write_shelf }
+import ./rules/trials { Trials }
 import ./rules/van { Controls, Van }
 import ./rules/vector { Vector, xy }
 
@@ -53,7 +54,7 @@ pub fn misplaced(boxes: [BoundingBox], screen: BoundingBox) -> List<Text> {
 pub fn saved_text(bays: [(Text, Design)], records: [Score] = []) -> Text {
   var shelf = Shelf()
   for index, (name, design) in bays {
-    shelf.save("{index}", name, design, false) catch e { panic("{e}") }
+    shelf.save("{index}", name, design, false, Trials()) catch e { panic("{e}") }
     if records.get(index) is some(record) { expect shelf.enter("{index}", design, record) }
   }
 

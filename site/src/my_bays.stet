@@ -11,7 +11,7 @@ live saved = storage.slot("bays", Shelf(), from_text: read_shelf, to_text: write
 pub live shelf = @saved.value
 
 pub fn save(id: Str, name: Name, design: Design, may_clear: Bool, trials: Trials) {
-  @saved.change(it => it.save_with_trials(id, name, design, may_clear, trials))
+  @saved.change(it => it.save(id, name, design, may_clear, trials))
 }
 
 pub fn delete(id: Str) { @saved.change(it => it.delete(id)) }

@@ -55,28 +55,39 @@ spec fn differs_only_at(id: Str, before: Shelf, after: Shelf) -> Bool {
   }
 }
 
-// Adds the bay if there's none with that id. `may_clear` says that the player has been warned.
-pub fn Shelf.save(edit self, id: Str, name: Name, design: Design, may_clear: Bool) {
+// Saves a bay, or adds it if there's none with that id, and enters the best trial of its layout
+// like any other run. `may_clear` says that the player has been warned.
+pub fn Shelf.save(edit self, id: Str, name: Name, design: Design, may_clear: Bool, trials: Trials) {
   spec was = (old self).bays.get(id)
+  spec trial = trials.best_in(design)
   claim differs_only_at(id, old self, self)
   claim if fails { identical(self, old self) }
   claim (fails :full) == (was is none and (old self).bays.size == 12)
+
+  // A trial, however good, doesn't stand in for the warning.
   claim (fails :would_clear_record)
     == (not may_clear
       and was is some(bay)
       and not bay.design.is_same_as(design)
       and (bay.best is not none or bay.par() is not none))
 
-  // A record and a par outlast a save just when the layout does.
+  // An unchanged layout keeps its sender's par, and its record unless the trial is better. Any
+  // other has only what its own trial earned.
   claim if succeeds {
     @bays.get(id)
       == if was is some(bay) and bay.design.is_same_as(design) {
-        MyBay { ..bay, name }
+        is_better = trial is some(score) and (bay.best is not some(best) or score.beats(best))
+        MyBay { ..bay, name, best: if is_better { trial } else { bay.best } }
       } else {
-        MyBay { name, design, sent_par: none, best: none }
+        MyBay { name, design, sent_par: none, best: trial }
       }
   }
 
+  @put(id, name, design, may_clear)
+  if trials.best_in(design) is some(score) { _ = @enter(id, design, score) }
+}
+
+fn Shelf.put(edit self, id: Str, name: Name, design: Design, may_clear: Bool) {
   if edit @bays.get(id) is some(bay) {
     if bay.design.is_same_as(design) {
       bay.name = name
@@ -117,44 +128,6 @@ pub fn Shelf.enter(edit self, id: Str, design: Design, score: Record) -> Bool {
   if bay.best is some(best) and not score.beats(best) { return true }
   bay.best = score
   true
-}
-
-// Saves a bay, and enters the best trial of its layout like any other run.
-pub fn Shelf.save_with_trials(
-  edit self,
-  id: Str,
-  name: Name,
-  design: Design,
-  may_clear: Bool,
-  trials: Trials,
-) {
-  spec was = (old self).bays.get(id)
-  spec trial = trials.best_in(design)
-  claim differs_only_at(id, old self, self)
-  claim if fails { identical(self, old self) }
-  claim (fails :full) == (was is none and (old self).bays.size == 12)
-
-  // A trial, however good, doesn't stand in for the warning.
-  claim (fails :would_clear_record)
-    == (not may_clear
-      and was is some(bay)
-      and not bay.design.is_same_as(design)
-      and (bay.best is not none or bay.par() is not none))
-
-  // An unchanged layout keeps its sender's par, and its record unless the trial is better. Any
-  // other has only what its own trial earned.
-  claim if succeeds {
-    @bays.get(id)
-      == if was is some(bay) and bay.design.is_same_as(design) {
-        is_better = trial is some(score) and (bay.best is not some(best) or score.beats(best))
-        MyBay { ..bay, name, best: if is_better { trial } else { bay.best } }
-      } else {
-        MyBay { name, design, sent_par: none, best: trial }
-      }
-  }
-
-  @save(id, name, design, may_clear)
-  if trials.best_in(design) is some(score) { _ = @enter(id, design, score) }
 }
 
 // Takes in a bay from a link, and returns the id of the bay to choose. That's none if there's no

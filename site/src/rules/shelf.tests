@@ -7,7 +7,9 @@ fn Shelf.bay(self, id: Str) -> MyBay { @bays.get(id) else panic("there's no bay 
 fn shelf_of(count: Int) -> Shelf {
   var shelf = Shelf()
   for index in 0..count {
-    shelf.save("{index}", "Bay {index}", plan_of(:learner), false) catch e { panic("{e}") }
+    shelf.save("{index}", "Bay {index}", plan_of(:learner), false, Trials()) catch e {
+      panic("{e}")
+    }
   }
 
   shelf
@@ -35,12 +37,12 @@ test par_after {
 test "a new name keeps the record, and a new layout clears it only after a warning" {
   var shelf = shelf_of(2)
   for id in ["0", "1"] { expect shelf.enter(id, plan_of(:learner), spotless) }
-  shelf.save("0", "learner", plan_of(:learner), false)
+  shelf.save("0", "learner", plan_of(:learner), false, Trials())
   expect shelf.bay("0") == MyBay { name: "learner", design: plan_of(:learner), best: spotless }
 
   changed = with_piece(plan_of(:learner), :pillar(place(4, 3), 20))
-  expect shelf.save("0", "learner", changed, false) fails :would_clear_record
-  shelf.save("0", "learner", changed, true)
+  expect shelf.save("0", "learner", changed, false, Trials()) fails :would_clear_record
+  shelf.save("0", "learner", changed, true, Trials())
   expect not shelf.enter("0", plan_of(:learner), spotless)
   expect shelf.bay("0") == MyBay { name: "learner", design: changed }
   expect shelf.bay("1").best == spotless
@@ -52,7 +54,7 @@ fn record_after_trial(missed: Int, ticks: Int) -> (Int, Int)? {
   expect shelf.enter("0", plan_of(:learner), Score { missed, ticks })
   trials.enter(plan_of(:learner), Score { missed: 3, ticks: 634 })
   trials.enter(empty_plan, spotless)
-  shelf.save_with_trials("0", "Mine", plan_of(:learner), false, trials)
+  shelf.save("0", "Mine", plan_of(:learner), false, trials)
   shelf.bay("0").best.map(best => (best.missed, best.ticks))
 }
 
@@ -65,11 +67,11 @@ test record_after_trial {
 
 test "a 13th bay is refused until one is deleted, and the rest keep their order" {
   var shelf = shelf_of(12)
-  expect shelf.save("new", "New", empty_plan, true) fails :full
-  shelf.save("11", "Last", empty_plan, false)
+  expect shelf.save("new", "New", empty_plan, true, Trials()) fails :full
+  shelf.save("11", "Last", empty_plan, false, Trials())
   shelf.delete("1")
   expect not shelf.enter("1", plan_of(:learner), spotless)
-  shelf.save("new", "New", empty_plan, false)
+  shelf.save("new", "New", empty_plan, false, Trials())
   expect shelf.bays.keys().join(" ") == "0 2 3 4 5 6 7 8 9 10 11 new"
 }
 
@@ -81,9 +83,9 @@ test "a bay from a link keeps its sender's par until its layout changes" {
     expect shelf.bay("new").par() == 7
   }
 
-  shelf.save("new", "Renamed", empty_plan, false)
+  shelf.save("new", "Renamed", empty_plan, false, Trials())
   expect shelf.bay("new").par() == 7
-  shelf.save("new", "Renamed", plan_of(:burst), true)
+  shelf.save("new", "Renamed", plan_of(:burst), true, Trials())
   expect shelf.bay("new") == MyBay { name: "Renamed", design: plan_of(:burst) }
 }
 
@@ -125,7 +127,7 @@ test "a saved bay reads as it was, and is written the same" {
 test "any name is saved and read back" (name: Name) {
   var shelf = shelf_of(2)
   for odd in [name, "two\nlines\r\u{2028}"] {
-    shelf.save("0", odd, empty_plan, false)
+    shelf.save("0", odd, empty_plan, false, Trials())
     expect read(write_shelf(shelf)) == shelf
   }
 }
