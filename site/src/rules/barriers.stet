@@ -14,6 +14,10 @@ pub fn van_barriers(layout: Layout) -> List<Solid> {
 
 // Bristles do stop spray. Each nozzle has its own list.
 pub fn spray_barriers(layout: Layout) -> List<List<Solid>> {
+  claim result.size == layout.nozzles.size and every index, nozzle in layout.nozzles {
+    identical(result[index], in_the_way_of(nozzle, layout))
+  }
+
   shared = walls_and_posts(layout) + layout.brushes.map(brush => brush.bristles())
   layout.nozzles.map(nozzle => shared + spouts_away_from(nozzle.position, layout.nozzles))
 }

@@ -15,6 +15,11 @@ pub fn Fan.is_buried(self) -> Bool { @jets.all(jet => jet.length == 0.0) }
 
 // `barriers` has a list for each nozzle.
 pub fn throw_fans(nozzles: [Nozzle], van: Pose, barriers: [List<Solid>]) -> List<Fan> {
+  claim result.size == nozzles.size and every index, nozzle in nozzles {
+    result[index].liquid == nozzle.liquid
+      and nozzle.throws(result[index].jets, van, barriers[index])
+  }
+
   List.filled_by(nozzles.size, index => {
     nozzle = nozzles[index]
     Fan { liquid: nozzle.liquid, jets: nozzle.jets(van, barriers[index]) }
