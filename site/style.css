@@ -245,11 +245,12 @@ h1, h2 { margin: 0; font-style: italic; font-weight: 900; letter-spacing: -0.03e
   .dial { grid-row: 2; grid-template-columns: auto minmax(0, 1fr) 4.75rem auto }
 }
 
-/* On an upright screen that's less wide, the hall takes the whole width and the panel the rest. */
+/* On an upright screen that's less wide, the hall takes the whole width and the panel the rest.
+   drawing_board.stet sets --hall-shape from the camera. */
 @media (width < 65rem) and (orientation: portrait) {
   .editor { grid-template: "header" "advice" "board" "add" "panel" minmax(0, 1fr) / minmax(0, 1fr); padding: 0.6rem }
   .advice { height: 2lh; line-height: 1.25 }
-  .board { aspect-ratio: 57 / 26; margin-inline: -0.4rem }
+  .board { aspect-ratio: var(--hall-shape); margin-inline: -0.4rem }
 }
 
 /* Short and sideways: the panel takes the whole height. */

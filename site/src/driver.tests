@@ -202,7 +202,8 @@ pub fn hold_keys(tab: BrowserTab, keys: [Str], time: Duration) {
 
 pub fn clock(tab: BrowserTab) -> Text { tab.texts(role(:timer)).join("") }
 
-// The canvas shows 57 by 26 meters, centered on (27.5, 12).
+// The canvas shows 57 by 26 meters, centered on (27.5, 12). The tests don't take that from the
+// camera, so that a slip there is caught.
 pub fn color_on_floor(tab: BrowserTab, x: F64, y: F64) -> TestColor {
   box = tab.bounding_box(css("canvas"))
   scale = min(box.width / 57.0, box.height / 26.0)

@@ -3,8 +3,8 @@ import ../rules/floor { hall_depth, hall_width }
 import ../rules/vector { Vector, xy }
 
 // The hall, its walls and a little of the yard beyond the exit.
-const top_left = xy(-1, -1)
-const extent = xy(F64(hall_width) + 5.0, F64(hall_depth) + 2.0)
+pub const top_left = xy(-1, -1)
+pub const extent = xy(F64(hall_width) + 5.0, F64(hall_depth) + 2.0)
 
 // Below this many pixels to a meter, the panels are too small to tell apart.
 const least_scale = 14.0

@@ -11,7 +11,8 @@ import ./vector { Pose, Vector, xy }
 
 pub const most_pieces = 24
 
-// Places are counted in half meters, from the hall's top left corner.
+// Places are counted in half meters, from the hall's top left corner. Column and Row repeat the
+// hall's size, since saved bays and links depend on their limits, which mustn't change with it.
 pub const places_a_meter = 2
 pub type Column = Int where 0 <= it <= 104
 pub type Row = Int where 0 <= it <= 48

@@ -1,7 +1,8 @@
 // A plan that's being edited, and what's selected in it. It may have faults until it's saved.
 import ./bays { door_width }
 import ./contact { Turning }
-import ./plan { Fault, Piece, Place, Plan, exit_at, most_pieces, steps_a_meter }
+import ./plan { Fault, Piece, Place, Plan, exit_at, most_pieces, places_a_meter, steps_a_meter }
+import ./plan { Aim, BrushRadius, Column, DoorRow, PillarRadius, Reach, Row, Spread }
 import ./shapes { Segment, Solid }
 import ./spray { Liquid }
 import ./vector { xy }
@@ -95,28 +96,42 @@ pub fn Sketch.remove(edit self) {
   @selected = if index > 0 { :piece(index - 1) } else { :start }
 }
 
-// The numbers that a player sets. `least` and `most` count steps, of which a unit has `steps`.
-pub table Setting | title: Str | unit: Str | steps: Int | least: Int | most: Int {
-  x               | "X"        | "m"       | 2          | 0          | 104
-  y               | "Y"        | "m"       | 2          | 0          | 48
-  end_x           | "End X"    | "m"       | 2          | 0          | 104
-  end_y           | "End Y"    | "m"       | 2          | 0          | 48
-  door            | "Y"        | "m"       | 2          | 8          | 40
-  aim             | "Aim"      | "°"       | 1          | 0          | 359
-  spread          | "Spread"   | "°"       | 1          | 30         | 90
-  reach           | "Reach"    | "m"       | 20         | 80         | 280
-  brush_radius    | "Radius"   | "m"       | 20         | 30         | 60
-  pillar_radius   | "Radius"   | "m"       | 20         | 10         | 40
+pub data Limits { least: Int, most: Int }
+
+// The limits are those of plan.stet's types. A type can't be asked for its bounds, so this counts
+// up from 0 to find them, when the page is built.
+fn limits_of(number_of: fn(Int) -> Int?) -> Limits {
+  var least = 0
+  while number_of(least) is none { least += 1 }
+  var most = least
+  while number_of(most + 1) is not none { most += 1 }
+  Limits { least, most }
+}
+
+// The numbers that a player sets. Their limits count steps, of which a unit has `steps`.
+pub table Setting | title: Str | unit: Str | steps: Int     | limits: Limits {
+  x               | "X"        | "m"       | places_a_meter | limits_of(n => Column.of(n))
+  y               | "Y"        | "m"       | places_a_meter | limits_of(n => Row.of(n))
+  end_x           | "End X"    | "m"       | places_a_meter | limits_of(n => Column.of(n))
+  end_y           | "End Y"    | "m"       | places_a_meter | limits_of(n => Row.of(n))
+  door            | "Y"        | "m"       | places_a_meter | limits_of(n => DoorRow.of(n))
+  aim             | "Aim"      | "°"       | 1              | limits_of(n => Aim.of(n))
+  spread          | "Spread"   | "°"       | 1              | limits_of(n => Spread.of(n))
+  reach           | "Reach"    | "m"       | steps_a_meter  | limits_of(n => Reach.of(n))
+  brush_radius    | "Radius"   | "m"       | steps_a_meter  | limits_of(n => BrushRadius.of(n))
+  pillar_radius   | "Radius"   | "m"       | steps_a_meter  | limits_of(n => PillarRadius.of(n))
 }
 
 pub fn Setting.in_units(self, count: Int) -> F64 { F64(count) / F64(@steps) }
 
 // The count of steps that's allowed and is nearest to so many units. An aim goes round.
 pub fn Setting.nearest(self, units: F64) -> Int {
-  claim @least <= result <= @most
+  claim @limits.least <= result <= @limits.most
 
   count = (units * F64(@steps)).round()
-  (if self == :aim { count.floor_mod(360.0) } else { count }).to_int_clamped(@least, @most)
+  (if self == :aim { count.floor_mod(360.0) } else { count }).to_int_clamped(
+    @limits.least, @limits.most,
+  )
 }
 
 // Each of the selected item's settings, in steps.
@@ -208,7 +223,7 @@ fn Sketch.shift_together(edit self, axis: [Setting], places: Int) {
   moving = @settings().filter(((setting, _)) => axis.has(setting))
   var allowed = places
   for (setting, count) in moving {
-    allowed = allowed.clamp(setting.least - count, setting.most - count)
+    allowed = allowed.clamp(setting.limits.least - count, setting.limits.most - count)
   }
 
   for (setting, count) in moving { @set(setting, setting.in_units(count + allowed)) }

@@ -32,6 +32,7 @@ fn snapped(setting: Setting, units: F64) -> Text {
   setting.in_units(setting.nearest(units)).to_fixed(2)
 }
 
+// These numbers are README.md's, and aren't taken from plan.stet, so that a slip there is caught.
 test snapped {
   :x, -1.0             => "0.00"
   :x, 12.3             => "12.50"

@@ -3,7 +3,7 @@ import ./vector { Pose, Vector, toward }
 
 // Time moves in fixed ticks, so that the van drives the same way on every screen.
 pub const ticks_a_second = 100
-pub const tick_seconds = 0.01
+pub const tick_seconds = 1.0 / F64(ticks_a_second)
 
 pub const axle_offset = 1.6
 const inertia = 2.9

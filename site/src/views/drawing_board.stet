@@ -1,7 +1,7 @@
 // The editor's view of the whole hall. The canvas shows the bay, and the marks lie over it.
 import browser
 import extra/gestures
-import ../paint/camera
+import ../paint/camera { extent, top_left }
 import ../paint/scene
 import ../rules/drag { Drag, grab, handles, item_at }
 import ../rules/fans { fans_at_start }
@@ -65,6 +65,7 @@ pub view DrawingBoard(edit sketch: Sketch) {
 
   <div
     class="board"
+    style.--hall-shape="{extent.x} / {extent.y}"
     role="application"
     aria-label="The hall"
     tabindex="0"
@@ -79,7 +80,7 @@ pub view DrawingBoard(edit sketch: Sketch) {
   >
     <canvas on.mount={await animate(element)}></canvas>
     // This box is the camera's, so the marks are in meters too.
-    <svg viewBox="-1 -1 57 26" aria-hidden="true">
+    <svg viewBox="{top_left.x} {top_left.y} {extent.x} {extent.y}" aria-hidden="true">
       for index, fault in @sketch.plan.faults() key index {
         <path class="at-fault" d={ring(@sketch.outline(item_at_fault(fault)), 0.25)}/>
       }

@@ -95,7 +95,8 @@ test "the editor shows a spray stopping at a wall, and none from a buried mouth"
   expect tint_at(tab, xy(13.4, 15)) == "soap"
 }
 
-// Where the middle of each red mark is, to the nearest half meter.
+// Where the middle of each red mark is, to the nearest half meter. Like `color_on_floor`, this has
+// its own copy of the camera's numbers.
 fn marks(tab: BrowserTab) -> List<plan.Place> {
   if tab.count(css(".at-fault")) == 0 { return [] }
   board = tab.bounding_box(css("canvas"))

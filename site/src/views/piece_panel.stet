@@ -111,7 +111,7 @@ view Dial(setting: Setting, units: F64, on.set: F64) {
     if units != snapped() { settle_on(units) }
   }
 
-  (least, most) = (setting.in_units(setting.least), setting.in_units(setting.most))
+  (least, most) = (setting.in_units(setting.limits.least), setting.in_units(setting.limits.most))
 
   <div class="dial">
     <label for="dial-{setting.name}">{setting.title}</label>
